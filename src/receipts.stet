@@ -1,0 +1,49 @@
+// Divides a batch's oil among its loads.
+import json { Json }
+import ./loads { Litres, Load, Thousandths }
+
+pub data Receipt {
+  load: Load,
+  batch: Int,
+  batch_weight: Thousandths,
+  batch_oil: Litres,
+  share: Thousandths,
+}
+
+pub Receipt is Json
+
+// Returns a receipt for each load. Shares are rounded down to the millilitre, and the millilitres
+// that are left go to the loads that lost the most by that, or to the earlier of two.
+pub fn share_out(batch: Int, pressed: [Load], oil: Litres) -> List<Receipt> {
+  require pressed.size > 0
+  claim result.size == pressed.size
+  claim every i in 0..pressed.size {
+    result[i].load == pressed[i] and result[i].batch == batch and result[i].batch_oil == oil
+  }
+
+  // No oil is lost or made up.
+  claim result.sum(receipt => receipt.share.units) == oil.units
+
+  // Each share is less than a millilitre from its load's exact part of the oil.
+  spec grams = pressed.sum(load => load.weight.units)
+  claim every receipt in result {
+    -grams < receipt.share.units * grams - oil.units * receipt.load.weight.units < grams
+  }
+
+  batch_weight = Thousandths.units(pressed.sum(load => load.weight.units))
+  shares = Thousandths(oil).split_by_weights(pressed.map(load => load.weight.units))
+    else panic("every load weighs something")
+  List.filled_by(pressed.size, i => {
+    Receipt { load: pressed[i], batch, batch_weight, batch_oil: oil, share: shares[i] }
+  })
+}
+
+pub fn Receipt.printed(self) -> Text {
+  """
+    ticket  {@load.ticket}
+    grower  {@load.grower}
+    olives  {@load.weight} kg of {@load.kind}
+    batch   {@batch}, which made {@batch_oil} L from {@batch_weight} kg
+    share   {@share} L
+    """
+}
