@@ -1,0 +1,176 @@
+// The loads that a mill is dealing with, and the batches that they're in. Nothing here touches a
+// file or reads the clock.
+import json { Json }
+import ./filling
+import ./loads { Kilograms, Kind, Litres, Load, Ticket }
+
+pub data Sizes { capacity: Kilograms, full_at: Kilograms } where full_at <= capacity
+
+// A load has exactly one of these, so it can't be in two batches, or in one and withdrawn.
+pub type Place = waiting | withdrawn | batch(Int)
+
+pub data Entry { load: Load, place: Place }
+
+pub type Stage =
+  | claimed  // Its command hasn't been started.
+
+pub data Batch { kind: Kind, stage: Stage }
+
+pub type Board {
+  pub readonly sizes: Sizes,
+  pub readonly entries: Map<Ticket, Entry> = Map(),
+  pub readonly batches: Map<Int, Batch> = Map(),
+  pub readonly last_batch: Size = 0,
+}
+  claim every ticket, entry in @entries { entry.load.ticket == ticket }
+  claim every number, _ in @batches { number <= @last_batch }
+
+  // A batch holds one kind of fruit.
+  claim every _, entry in @entries {
+    if entry.place is :batch(number) { @batches.get(number)?.kind == entry.load.kind }
+  }
+
+  // No batch is over capacity.
+  claim every number, _ in @batches {
+    @entries.values().sum(entry => entry.grams_in(number)) <= @sizes.capacity.units
+  }
+
+  claim every method { keeps_places(old self, self) }
+
+pub Board is Json { is_saved = true }
+
+// No load is lost or altered, only one that's waiting can move, and none joins an earlier batch.
+spec fn keeps_places(was: Board, now: Board) -> Bool {
+  (every ticket, entry in was.entries {
+    now.entries.get(ticket) is some(later)
+      and later.load == entry.load
+      and (entry.place is :waiting or later.place == entry.place)
+  })
+    and every ticket, later in now.entries {
+      if later.place is :batch(number) {
+        number > was.last_batch or was.entries.get(ticket) == later
+      }
+    }
+}
+
+fn Entry.grams_in(self, number: Int) -> Int {
+  if @place == :batch(number) { @load.weight.units } else { 0 }
+}
+
+spec fn Board.grams_in(self, number: Int) -> Int {
+  @entries.values().sum(entry => entry.grams_in(number))
+}
+
+pub type Refusal =
+  | unknown_ticket(Ticket)
+  | ticket_taken(Ticket)
+  | too_heavy(capacity: Kilograms)
+  | deadline_passed(Moment)
+  | already_claimed(Ticket, batch: Int)
+
+pub Refusal is Shown {
+  fn text(self) -> LogLine {
+    match self {
+      :unknown_ticket(ticket) => "no load has the ticket {ticket}"
+      :ticket_taken(ticket) => "another load has the ticket {ticket}"
+      :too_heavy(capacity) => "a batch holds at most {capacity} kg, so post this as smaller loads"
+      :deadline_passed(deadline) => "the deadline, {deadline}, has passed"
+      :already_claimed(ticket, batch) =>
+        "it's too late to withdraw {ticket}, which is in batch {batch}"
+    }
+  }
+}
+
+pub fn Board.new(sizes: Sizes) -> Board { Board { sizes } }
+
+// Returns a batch's loads, in the order that they were posted.
+pub fn Board.loads_in(self, number: Int) -> List<Load> {
+  @entries.values().filter(entry => entry.place == :batch(number)).map(entry => entry.load)
+}
+
+// Adds a load. If that fills a batch, this claims the batch and returns its number. So the loads
+// that are left waiting never fill one among themselves, and only a post has to search.
+pub fn Board.post(edit self, load: Load, now: Moment) -> Int? {
+  claim fails
+    == old (@entries.has(load.ticket) or load.weight > @sizes.capacity or load.deadline < now)
+  claim if succeeds { @entries.get(load.ticket)?.load == load }
+
+  if @entries.has(load.ticket) { fail Refusal.ticket_taken(load.ticket) }
+  if load.weight > @sizes.capacity { fail Refusal.too_heavy(@sizes.capacity) }
+  if load.deadline < now { fail Refusal.deadline_passed(load.deadline) }
+  @entries[load.ticket] = Entry { load, place: :waiting }
+
+  partners = @partners_of(load)
+  goal = filling.Span {
+    low: @sizes.full_at.units - load.weight.units,
+    high: @sizes.capacity.units - load.weight.units,
+  }
+
+  chosen = try filling.choose(partners.map(partner => partner.weight.units), goal)
+  @claim_batch(load.kind, [load.ticket] + chosen.map(position => partners[position].ticket))
+}
+
+// Returns when a waiting load has to be claimed, full batch or not. That's the first deadline among
+// it and the loads that it could share a batch with, whose own stations may be down.
+pub fn Board.due_at(self, load: Load) -> Moment {
+  if @partners_of(load).first() is some(first) {
+    min(first.deadline, load.deadline)
+  } else {
+    load.deadline
+  }
+}
+
+// If this load is waiting and due, claims a batch of it and whatever else fits, and returns the
+// batch's number.
+pub fn Board.claim_if_due(edit self, ticket: Ticket, now: Moment) -> Int? {
+  Entry { load, place } = copy try @entries.get(ticket)
+  if place is not :waiting or now < @due_at(load) { return none }
+  @claim_batch(load.kind, [ticket] + @partners_of(load).map(partner => partner.ticket))
+}
+
+pub fn Board.withdraw(edit self, ticket: Ticket) {
+  claim succeeds == old (@entries.get(ticket)?.place is some(:waiting | :withdrawn))
+  claim if succeeds { @entries.get(ticket)?.place == :withdrawn }
+
+  edit entry = @entries.get(ticket) else fail Refusal.unknown_ticket(ticket)
+  if entry.place is :batch(number) { fail Refusal.already_claimed(ticket, batch: number) }
+  entry.place = :withdrawn
+}
+
+// Returns the waiting loads that could each share a batch with this one, the most urgent first.
+fn Board.partners_of(self, load: Load) -> List<Load> {
+  room = @sizes.capacity.units - load.weight.units
+  @entries.values()
+    .filter(entry => entry.place is :waiting)
+    .map(entry => entry.load)
+    .filter(
+      other => other.ticket != load.ticket
+        and other.kind == load.kind
+        and other.weight.units <= room
+    )
+    .sorted_by(other => other.deadline)
+}
+
+// Makes a batch of each of these loads, in turn, that's waiting, is of this kind and still fits.
+fn Board.claim_batch(edit self, kind: Kind, tickets: [Ticket]) -> Int {
+  @last_batch += 1
+  number = @last_batch
+  @batches[number] = Batch { kind, stage: :claimed }
+
+  var grams = 0
+  for ticket in tickets {
+    invariant @grams_in(number) == grams <= @sizes.capacity.units
+    invariant every earlier, _ in old @batches {
+      @grams_in(earlier) == (old self).grams_in(earlier)
+    }
+
+    edit entry = @entries.get(ticket) else panic("the tickets are from this board")
+    fits = grams + entry.load.weight.units <= @sizes.capacity.units
+    if fits and entry.place is :waiting and entry.load.kind == kind {
+      entry.place = :batch(number)
+      grams += entry.load.weight.units
+    }
+  }
+
+  number
+}
