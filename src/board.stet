@@ -3,6 +3,7 @@
 import json { Json }
 import ./filling
 import ./loads { Kilograms, Kind, Litres, Load, Ticket }
+import ./receipts { Outcome }
 
 pub data Sizes { capacity: Kilograms, full_at: Kilograms } where full_at <= capacity
 
@@ -12,7 +13,10 @@ pub type Place = waiting | withdrawn | batch(Int)
 pub data Entry { load: Load, place: Place }
 
 pub type Stage =
-  | claimed  // Its command hasn't been started.
+  | claimed          // Its command hasn't been started.
+  | started          // Its command may be running, or may have ended unnoticed.
+  | stuck            // Its command ended with no report, so the miller has to decide.
+  | pressed(Litres)  // Its oil is recorded.
 
 pub data Batch { kind: Kind, stage: Stage }
 
@@ -35,7 +39,8 @@ pub type Board {
     @entries.values().sum(entry => entry.grams_in(number)) <= @sizes.capacity.units
   }
 
-  claim every method { keeps_places(old self, self) }
+  claim every method except [drop_settled] { keeps_places(old self, self) }
+  claim every method except [drop_settled] { keeps_progress(old self, self) }
 
 pub Board is Json { is_saved = true }
 
@@ -53,6 +58,14 @@ spec fn keeps_places(was: Board, now: Board) -> Bool {
     }
 }
 
+// No batch goes back to where its command could be started, and recorded oil doesn't change.
+spec fn keeps_progress(was: Board, now: Board) -> Bool {
+  was.last_batch <= now.last_batch and every number, batch in was.batches {
+    now.batches.get(number) is some(later)
+      and (if later.stage is :claimed or batch.stage is :pressed(_) { later.stage == batch.stage })
+  }
+}
+
 fn Entry.grams_in(self, number: Int) -> Int {
   if @place == :batch(number) { @load.weight.units } else { 0 }
 }
@@ -67,6 +80,9 @@ pub type Refusal =
   | too_heavy(capacity: Kilograms)
   | deadline_passed(Moment)
   | already_claimed(Ticket, batch: Int)
+  | unknown_batch(Int)
+  | already_started(batch: Int)
+  | already_recorded(batch: Int)
 
 pub Refusal is Shown {
   fn text(self) -> LogLine {
@@ -77,6 +93,9 @@ pub Refusal is Shown {
       :deadline_passed(deadline) => "the deadline, {deadline}, has passed"
       :already_claimed(ticket, batch) =>
         "it's too late to withdraw {ticket}, which is in batch {batch}"
+      :unknown_batch(batch) => "there's no batch {batch}"
+      :already_started(batch) => "the command for batch {batch} has already been started"
+      :already_recorded(batch) => "the oil of batch {batch} has already been recorded"
     }
   }
 }
@@ -135,6 +154,76 @@ pub fn Board.withdraw(edit self, ticket: Ticket) {
   edit entry = @entries.get(ticket) else fail Refusal.unknown_ticket(ticket)
   if entry.place is :batch(number) { fail Refusal.already_claimed(ticket, batch: number) }
   entry.place = :withdrawn
+}
+
+// Returns the stage of a batch whose oil hasn't been recorded yet.
+pub fn Board.open_stage(self, number: Int) -> Stage {
+  if not 1 <= number <= @last_batch { fail Refusal.unknown_batch(number) }
+  stage = @batches.get(number)?.stage else fail Refusal.already_recorded(batch: number)
+  if stage is :pressed(_) { fail Refusal.already_recorded(batch: number) }
+  stage
+}
+
+// Notes that a batch's command is about to run.
+pub fn Board.start(edit self, number: Int) {
+  claim if succeeds {
+    (old @batches).get(number)?.stage == :claimed and @batches.get(number)?.stage == :started
+  }
+
+  if @open_stage(number) is not :claimed { fail Refusal.already_started(batch: number) }
+  @batches[number].stage = :started
+}
+
+// Notes that a started batch's command has ended, with the oil that it reported, if any.
+pub fn Board.conclude(edit self, number: Int, reported: Litres?) {
+  if edit @batches.get(number) is some(batch) and batch.stage is :started {
+    batch.stage = if reported is some(oil) { :pressed(oil) } else { :stuck }
+  }
+}
+
+pub fn Board.is_settled(self, entry: Entry) -> Bool {
+  match entry.place {
+    :waiting => false
+    :withdrawn => true
+    :batch(number) => @batches.get(number)?.stage is some(:pressed(_))
+  }
+}
+
+// Returns what became of each settled load.
+pub fn Board.outcomes(self) -> List<Outcome> {
+  var outcomes = List<Outcome>()
+  for _, entry in @entries {
+    if entry.place is :withdrawn { outcomes.push(:withdrawn(entry.load)) }
+  }
+
+  for number, batch in @batches {
+    :pressed(oil) = batch.stage else continue
+    for receipt in receipts.share_out(number, @loads_in(number), oil) {
+      outcomes.push(:pressed(receipt))
+    }
+  }
+
+  outcomes
+}
+
+// Forgets the settled loads and their batches, so that the board stays small. Save their outcomes
+// first.
+pub fn Board.drop_settled(edit self) {
+  claim @last_batch == old @last_batch
+  claim every ticket: Ticket {
+    @entries.get(ticket)
+      == old (if @entries.get(ticket) is some(entry) and not @is_settled(entry) {
+        some(entry)
+      } else {
+        none
+      })
+  }
+
+  claim every number, batch in @batches { (old @batches).get(number) == batch }
+
+  was = copy self
+  @entries.retain((_, entry) => not was.is_settled(entry))
+  @batches.retain((_, batch) => batch.stage is not :pressed(_))
 }
 
 // Returns the waiting loads that could each share a batch with this one, the most urgent first.

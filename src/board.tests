@@ -69,6 +69,33 @@ test "a post is refused for a used ticket, too much fruit or a past deadline" {
   expect board.post(load("b", 100, 1), hour(2)) fails :deadline_passed(_)
 }
 
+test "a batch starts once, and its first conclusion stands" {
+  var board = board_with([load("a", 600)])
+  expect board.start(1) fails :unknown_batch(1)
+  expect board.post(load("b", 400), hour(0)) == 1
+  board.conclude(1, 5)  // Nothing can report on a batch that hasn't started.
+  board.start(1)
+  expect board.start(1) fails :already_started(batch: 1)
+  board.conclude(1, none)
+  board.conclude(1, 180)
+  expect board.open_stage(1) == :stuck and board.outcomes().is_empty()
+}
+
+test "settled loads leave the board with their outcomes, and the others stay" {
+  var board = board_with([load("a", 600), load("b", 700), load("c", 800)])
+  board.withdraw("c")
+  expect board.post(load("d", 400), hour(0)) == 1
+  board.start(1)
+  board.conclude(1, 180)
+  expect board.outcomes().map(outcome => Text(outcome.load().ticket)) == ["c", "a", "d"]
+  expect board.outcomes()[1] is :pressed(receipt) and receipt.share == 108
+
+  board.drop_settled()
+  expect board.entries.keys() == ["b"] and board.batches.is_empty()
+  expect board.open_stage(1) fails :already_recorded(batch: 1)
+  expect board.post(load("e", 300), hour(0)) == 2
+}
+
 type Digit = Int where 0 <= it <= 9
 type Step = post(hundreds: Digit, hours: Digit, is_organic: Bool) | withdraw(Digit) | next_hour
 type Day = List<Step> where it.size <= 30

@@ -10,7 +10,16 @@ pub data Receipt {
   share: Thousandths,
 }
 
-pub Receipt is Json
+// What became of a load, for good.
+pub type Outcome = pressed(Receipt) | withdrawn(Load)
+pub Outcome is Json { is_saved = true }
+
+pub fn Outcome.load(self) -> Load {
+  match self {
+    :pressed(receipt) => receipt.load
+    :withdrawn(load) => load
+  }
+}
 
 // Returns a receipt for each load. Shares are rounded down to the millilitre, and the millilitres
 // that are left go to the loads that lost the most by that, or to the earlier of two.
