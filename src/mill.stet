@@ -1,0 +1,88 @@
+// The folder that a mill's stations share.
+//
+//   board.json            the loads and batches that aren't settled yet
+//   lock                  held by whoever is changing the board
+//   receipts/TICKET.json  what became of each settled load
+//
+// Files are replaced whole, so reading one needs no lock. The kernel releases a lock when its
+// holder dies, so none is ever stale.
+import io
+import json { Json }
+import ./board { Board, Sizes }
+import ./loads { Ticket }
+import ./receipts { Outcome }
+
+pub type Mill { pub readonly top: Path }
+
+pub type FolderError = not_a_mill(Text) | other_sizes(Sizes) | damaged(file: Text, json.Error)
+
+pub FolderError is Shown {
+  fn text(self) -> LogLine {
+    match self {
+      :not_a_mill(folder) => "{folder} isn't a mill's folder, which `init` makes"
+      :other_sizes(sizes) =>
+        "this mill already has batches of {sizes.full_at} to {sizes.capacity} kg"
+      :damaged(file, reason) => "{file} is damaged: {reason}"
+    }
+  }
+}
+
+pub fn Mill.new(top: Path) -> Mill { Mill { top } }
+
+// Makes the folder, or finishes making it. A board that's there already keeps its loads.
+pub fn Mill.create(self, sizes: Sizes) {
+  io.make_folders("{@top}/receipts")
+  _lock = @lock()
+  found = read_saved<Board>(@board_file()) else Board.new(sizes)
+  if found.sizes != sizes { fail FolderError.other_sizes(found.sizes) }
+  @save(found)
+}
+
+// Returns the board, which may be out of date at once. To act on it, use `change`.
+pub fn Mill.read(self) -> Board {
+  read_saved<Board>(@board_file()) else fail FolderError.not_a_mill(@top.display())
+}
+
+// Lets `step` change the board while every other change waits, and makes that durable with one
+// rename. It saves even if nothing changed, as an earlier writer may have died before its sync.
+pub fn Mill.change<R: Owned, E>(self, step: fn(edit Board) -> R fails E) -> R {
+  _ = @read()  // This keeps a lock file out of a folder that was named by mistake.
+  _lock = @lock()
+  var current = @read()
+  result = step(edit current)
+  @save(current)
+  @file_outcomes(edit current)
+  result
+}
+
+// Returns what became of a load. Every load that has left the board has an outcome.
+pub fn Mill.outcome(self, ticket: Ticket) -> Outcome? { read_saved<Outcome>(@outcome_file(ticket)) }
+
+// If this is interrupted, the loads are still on the board, and the next change files them again.
+fn Mill.file_outcomes(self, edit current: Board) {
+  outcomes = current.outcomes()
+  if outcomes.is_empty() { return }
+  for outcome in outcomes { write_saved(@outcome_file(outcome.load().ticket), outcome) }
+  current.drop_settled()
+  @save(current)
+}
+
+// `io.lock` would make a file that only its owner can open, and stations may be different users.
+fn Mill.lock(self) -> io.File {
+  file = io.open_to_write("{@top}/lock", durable: false)
+  file.lock()
+  file
+}
+
+fn Mill.save(self, current: Board) { write_saved(@board_file(), current) }
+fn Mill.board_file(self) -> Path { "{@top}/board.json" }
+fn Mill.outcome_file(self, ticket: Str) -> Path { "{@top}/receipts/{ticket}.json" }
+
+fn read_saved<T: Json + Owned>(file: Path) -> T? {
+  contents = io.read(file) catch io.Error { reason: :missing, .. } { return none }
+  json.decode_saved<T>(contents) catch e { fail FolderError.damaged(file: file.display(), e) }
+}
+
+fn write_saved<T: Json>(file: Path, value: T) {
+  io.save(file, "{json.pretty(json.encode(value))}\n")
+}
