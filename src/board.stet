@@ -18,7 +18,7 @@ pub type Stage =
   | stuck            // Its command ended with no report, so the miller has to decide.
   | pressed(Litres)  // Its oil is recorded.
 
-pub data Batch { kind: Kind, stage: Stage }
+pub data Batch { kind: Kind, stage: Stage, starts: Size = 0 }
 
 pub type Board {
   pub readonly sizes: Sizes,
@@ -172,6 +172,7 @@ pub fn Board.start(edit self, number: Int) {
 
   if @open_stage(number) is not :claimed { fail Refusal.already_started(batch: number) }
   @batches[number].stage = :started
+  @batches[number].starts += 1
 }
 
 // Notes that a started batch's command has ended, with the oil that it reported, if any.

@@ -1,36 +1,105 @@
 // The command line. README.md describes each command.
 import cli
+import error
+import exec
 import io
 import system
+import unicode
 import zone
 import ./board { Sizes }
-import ./loads { Kilograms, Thousandths }
+import ./loads { Kilograms, Kind, Load, Name, Thousandths, Ticket }
 import ./mill { Mill }
+import ./press
 import ./status
+import ./waiter { Waiter }
 
 // Pools small loads of olives into batches, through a folder that the weighing stations share.
 data Olives { mill: cli.File, action: Action }
 
 type Action =
-  | init(Init)  // make the shared folder
-  | status      // list the loads that aren't settled
+  | init(Init)                   // make the shared folder
+  | post(ticket: Ticket, Post)   // post a load, and wait for its receipt
+  | wait(ticket: Ticket, Press)  // wait for a load that's posted already
+  | launch(batch: Int, Press)    // only for this program's own use: become a batch's command
+  | status                       // list the loads that aren't settled
 
 data Init {
   capacity: Kilograms,  // the most that a batch may weigh
   full_at: Kilograms?,  // the least that fills a batch (default: 90% of the capacity)
 } where (full_at else capacity) <= capacity, "--full-at is above --capacity"
 
+data Post {
+  grower: Name,
+  kg: Kilograms,  // the load's weight
+  variety: Name,
+  organic: Bool,
+  by: Moment?,         // the latest pressing time, such as 2027-01-07T16:30:00+01:00
+  within: Duration?,   // or the same from now, such as 4h
+  press: cli.Setting,  // the batch command
+} where (by is none) != (within is none), "give either --by or --within"
+
+data Press {
+  press: cli.Setting,  // the batch command
+}
+
 Olives is cli.Cli { mill as "FOLDER", action as "COMMAND" }
 Init is cli.Cli { capacity as "--capacity KG", full_at as "--full-at KG" }
+
+Press is cli.Cli { press as "--press PROGRAM" }
+
+Post is cli.Cli {
+  grower as "--grower NAME"
+  kg as "--kg KG"
+  variety as "--variety NAME"
+  press as "--press PROGRAM"
+}
+
+const exit_withdrawn: u8 = 3
+const exit_not_run: u8 = 127  // A shell uses the same code.
 
 fn Init.sizes(self) -> Sizes {
   nine_tenths = Thousandths.units((@capacity.units * 9).ceil_div(10))
   Sizes { capacity: @capacity, full_at: @full_at else nine_tenths }
 }
 
+fn Post.load(self, ticket: Ticket, now: Moment) -> Load {
+  kind = Kind { variety: unicode.name_key(@variety), is_organic: @organic }
+  deadline = @by else (now + (@within else panic("a post has --by or --within")))
+  Load { ticket, grower: @grower, weight: @kg, kind, deadline }
+}
+
+// Any waiter may have to run the batch command, so one that couldn't is turned away at the start.
+fn check_runnable(program: Setting) {
+  press.check_exists(program) catch e { fail error.other("can't run {program}: {e}") }
+}
+
+fn print_outcome(station: Waiter) -> u8 {
+  match station.wait() {
+    :pressed(receipt) => io.write_stdout("{receipt.printed()}\n")
+    :withdrawn(load) => return io.report(exit_withdrawn, "olives: {load.ticket} was withdrawn")
+  }
+
+  0
+}
+
 fn run(folder: Mill, action: Action) -> u8 {
   match action {
     :init(options) => folder.create(options.sizes())
+    :post(ticket, options) => {
+      check_runnable(options.press.setting())
+      station = Waiter { folder, ticket, program: options.press.setting() }
+      now = Clock.now()
+      station.post(options.load(ticket, now), now)
+      return print_outcome(station)
+    }
+    :wait(ticket, options) => {
+      check_runnable(options.press.setting())
+      return print_outcome(Waiter { folder, ticket, program: options.press.setting() })
+    }
+    :launch(batch, options) => {
+      reason = press.launch(folder, batch, options.press.setting())
+      return io.report(exit_not_run, "olives: can't run {options.press.text()}: {reason}")
+    }
     :status => {
       local = zone.local(system.time_zone())
       io.write_stdout(status.describe(folder.read(), Clock.now(), local))

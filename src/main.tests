@@ -1,19 +1,77 @@
-// These tests run the real main on a simulated machine.
-import server/scenarios { CommandResult, check_all_or_nothing, read_file, run_command, write_file }
+// These tests run the real main as several processes on a simulated machine.
+import server/scenarios {
+  CommandResult, HostProcess, check_all_or_nothing, read_file, run_command, start_command, wait,
+  write_file,
+}
+import tasks
+
+// What the fake batch command has done. It takes ten seconds, and makes a litre from five kilos.
+type PressLog { runs: List<Text> = [], is_broken: Bool = false }
+
+fn PressLog.begin(edit self, tickets: Str) -> Bool {
+  @runs.push(copy tickets)
+  not @is_broken
+}
+
+fn PressLog.history(self) -> List<Text> { @runs }
+fn PressLog.set_broken(edit self, is_broken: Bool) { @is_broken = is_broken }
+
+shared port FakePress = PressLog { begin, history, set_broken }
+with scenarios, FakePress = PressLog {}
+
+// A simulated process can't turn into another program. So this does the launcher's work up to that
+// point, and then plays the command. The scripts in test/ cover the real thing.
+fn launch_fake_press() -> u8 {
+  number = Env.args()[2].to_int() else panic("that's the batch's number")
+  play_press(number) catch e { return io.report(1, "{e}") }
+  0
+}
+
+fn play_press(number: Int) {
+  _locked = press.mark_started(Mill("mill"), number)
+  input = read_file("mill/batches/{number}/loads") else panic("the launcher saved this")
+  rows = input.lines().map(line => line.split('\t').list())
+  works = FakePress.begin(rows.map(row => row[0]).join(" "))
+  _ = tasks.sleep(10s)
+  if not works { fail error.other("the press is jammed") }
+
+  weight = rows.sum(row => Thousandths.read(row[1]) else panic("that's a weight"))
+  output = io.open_to_write("mill/batches/{number}/output", durable: false)
+  output.add("oil {weight.div(5, :down)}\n")
+}
 
 // Runs a scene in which the folder `mill` takes batches of 900 to 1,000 kg.
 fn at_mill(scene: fn()) {
-  scenarios.run(main, autostart: false, () => {
+  scenarios.run(main, autostart: false, other_programs: _ => launch_fake_press(), () => {
+    Exec.register("press", exec.Script {})  // This is only looked up.
     expect run_command("mill init --capacity 1000") == CommandResult {}
     scene()
   })
+}
+
+fn post_line(ticket: Str, kg: Int, options: Str = "--within 10m") -> Text {
+  "mill post {ticket} --grower Amina --kg {kg} --variety picholine --press press {options}"
+}
+
+// Starts a station, and gives it time to post its load.
+fn post(ticket: Str, kg: Int, options: Str = "--within 10m") -> HostProcess {
+  station = start_command(post_line(ticket, kg, options))
+  wait(2s)
+  station
+}
+
+// Waits for a station's receipt, and returns its batch and share as in "1: 120.000".
+fn receipt(station: HostProcess, limit: Duration = 30s) -> Text {
+  expect station.wait_for_exit(limit) == 0
+  lines = station.stdout().lines().map(line => line.words().list())
+  "{lines[3][1].trim_suffix(",")}: {lines[4][1]}"
 }
 
 fn refusal(message: Str) -> CommandResult {
   CommandResult { exit_code: 1, stderr: "olives: {message}\n" }
 }
 
-test "a mill is set up once" with scenarios {
+test "a mill is set up once" {
   at_mill(() => {
     expect run_command("mill status").stdout
       == "A batch is 900.000 to 1000.000 kg.\nNo loads are waiting.\n"
@@ -26,7 +84,7 @@ test "a mill is set up once" with scenarios {
   })
 }
 
-test "a damaged board is reported and left alone" with scenarios {
+test "a damaged board is reported and left alone" {
   at_mill(() => {
     write_file("mill/board.json", "\{")
     result = run_command(each("mill status", "mill init --capacity 1000"))
@@ -35,6 +93,83 @@ test "a damaged board is reported and left alone" with scenarios {
   })
 }
 
-test "whatever fails, init makes a whole mill or none" with scenarios {
+test "whatever fails, init makes a whole mill or none" {
   at_mill(() => check_all_or_nothing("other init --capacity 500", reads: ["other status"]))
+}
+
+test "the station that fills a batch organizes it, and each gets a receipt" {
+  at_mill(() => {
+    (first, other, last) = (post("a", 600), post("b", 700), post("c", 350))
+    expect receipt(first) == "1: 120.000" and receipt(last) == "1: 70.000"
+    expect first.stdout().starts_with("ticket  a\ngrower  Amina\n")
+    expect last.stderr().contains("organizing") and not first.stderr().contains("organizing")
+    expect other.exit_code() is none and FakePress.history() == ["a c"]
+  })
+}
+
+test "a deadline presses what there is, and keeps organic fruit apart" {
+  at_mill(() => {
+    (patient, organic) = (post("a", 100), post("b", 200, "--organic --within 2m"))
+    hurried = post("c", 300, "--within 1m")
+    wait(57s)
+    expect FakePress.history().is_empty()
+    wait(2s)
+    expect FakePress.history() == ["a c"]
+    expect receipt(patient) == "1: 20.000" and receipt(hurried) == "1: 60.000"
+    expect receipt(organic, 2m) == "2: 40.000" and FakePress.history() == ["a c", "b"]
+  })
+}
+
+test "a variety's spelling doesn't keep loads apart" {
+  at_mill(() => {
+    first = post("a", 600)
+    _ = start_command(post_line("b", 400).replace("picholine", "'Picholine '"))
+    expect receipt(first) == "1: 120.000"
+  })
+}
+
+test "the command outlives its organizer, and isn't run again" {
+  at_mill(() => {
+    (other, organizer) = (post("a", 600), post("b", 400))
+    organizer.signal(:kill)
+    expect receipt(other) == "1: 120.000"
+    expect receipt(start_command("mill wait b --press press")) == "1: 80.000"
+    expect FakePress.history() == ["a b"]
+  })
+}
+
+test "a load whose station has died is still pressed by its deadline" {
+  at_mill(() => {
+    post("a", 100, "--within 1m").signal(:kill)
+    expect receipt(post("b", 100), 75s) == "1: 20.000" and FakePress.history() == ["a b"]
+  })
+}
+
+test "a ticket is one delivery's for good, and posting it again only waits" {
+  at_mill(() => {
+    (first, again) = (post("a", 500), post("a", 500))
+    expect run_command(post_line("a", 501)) == refusal("another load has the ticket a")
+    _ = post("b", 500)
+    expect receipt(first) == "1: 100.000" and receipt(again) == "1: 100.000"
+    expect run_command(post_line("a", 500)).stdout == first.stdout()
+    expect run_command(post_line("a", 501)) == refusal("another load has the ticket a")
+    expect FakePress.history() == ["a b"]
+  })
+}
+
+test "a post that can't be served leaves nothing on the board" {
+  at_mill(() => {
+    Exec.only_scripts = true
+    expect run_command(post_line("a", 1001))
+      == refusal("a batch holds at most 1000.000 kg, so post this as smaller loads")
+    expect run_command(post_line("a", 10, "--by 1999-01-01T12:00:00+01:00"))
+      == refusal("the deadline, 1999-01-01T11:00:00.000Z, has passed")
+    expect run_command(post_line("a", 10).replace("press press", "press nothing"))
+      == refusal("can't run nothing: no such file or folder")
+    for line in [post_line("a", 0), post_line("../a", 10), post_line("a", 10, "")] {
+      expect run_command(line).exit_code == 2
+    }
+
+    expect run_command("mill wait a --press press") == refusal("no load has the ticket a")
+  })
 }

@@ -55,6 +55,11 @@ pub fn Mill.change<R: Owned, E>(self, step: fn(edit Board) -> R fails E) -> R {
   result
 }
 
+// Files the outcomes of settled loads, in case whoever settled them died before doing so.
+pub fn Mill.finish_filing(self) {
+  @change(_ => {})
+}
+
 // Returns what became of a load. Every load that has left the board has an outcome.
 pub fn Mill.outcome(self, ticket: Ticket) -> Outcome? { read_saved<Outcome>(@outcome_file(ticket)) }
 

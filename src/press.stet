@@ -1,0 +1,120 @@
+// Runs the batch command. Each batch has a folder, batches/NUMBER, with the command's three streams
+// in the files `loads`, `output` and `errors`. Two locks say who is still alive:
+//
+// - The waiter that organizes the batch locks `organizer`. It starts a *launcher*, which is a copy
+//   of this program in a session of its own, so that the pressing goes on if the organizer dies.
+// - The launcher locks `output`, marks the batch as started and turns into the command, which keeps
+//   that open file as its standard output. So this lock is free only when nothing is left that
+//   could report the oil. A batch's stage is only changed by whoever holds it.
+import error
+import exec
+import io
+import system
+import ./loads { Kind, Load, Thousandths }
+import ./mill { Mill }
+import ./report
+
+pub unique type Organizer { folder: Mill, number: Int, lock: io.File }
+pub unique type Output { folder: Mill, number: Int, file: io.File }
+
+pub fn check_exists(program: Setting) { exec.check_exists("{program}") }
+
+// Returns none if another waiter stays in charge for all of `wait`.
+pub fn take_charge(folder: Mill, number: Int, wait: Duration) -> Organizer? {
+  Organizer { folder, number, lock: try open_locked(folder, number, "organizer", wait) }
+}
+
+// Returns none if the command, or someone who is reading its report, keeps it for all of `wait`.
+pub fn lock_output(folder: Mill, number: Int, wait: Duration) -> Output? {
+  Output { folder, number, file: try open_locked(folder, number, "output", wait) }
+}
+
+// Starts the command unless that has been done, and waits for it to end.
+pub fn Organizer.run(take self, program: Setting) {
+  before = copy @folder.read().batches.get(@number)
+  if before?.stage != :claimed { return }
+
+  Log.line("olives: this station is organizing batch {@number}")
+  errors = batch_file(@folder, @number, "errors")
+  (top, press) = (exec.any_argument(@folder.top), exec.any_argument(program))
+  launcher: Command = "/proc/self/exe {top} launch {@number} --press={press}"
+  options = exec.Start { error: :file(errors, :append), group: :new_session }
+  ending = match exec.start_detached(launcher, options) {
+    :started(child) => exec.wait_for_end(child)
+    :not_runnable => fail error.other("this program can't start a copy of itself")
+    :failed(reason) => fail error.other("batch {@number} couldn't be started: {reason}")
+  }
+
+  if @folder.read().batches.get(@number) == before {
+    fail error.other("batch {@number} couldn't be started, see {errors.display()}")
+  }
+
+  if ending is not :exited(0) {
+    Log.line("olives: the command for batch {@number}: {ending}")
+  }
+}
+
+// If the batch was started, its command has now ended, so this records what it reported.
+pub fn Output.conclude(self) {
+  oil = report.oil_in(@file.read_all())
+  @folder.change((edit current) => current.conclude(@number, oil))
+}
+
+// Is the launcher. It returns only if the command can't be run.
+pub fn launch(folder: Mill, number: Int, program: Setting) -> system.FsError {
+  (output, settings) = mark_started(folder, number)
+  stream = match Exec.from_file(output.file.handle, 0) {
+    :ok(stream) => stream
+    :failed(reason) => return reason
+  }
+
+  options = exec.Start {
+    input: :file(batch_file(folder, number, "loads"), :read),
+    output: :conn(stream.id()),
+    settings,
+    input_permit: exec.any_input(),
+  }
+
+  exec.replace("{program}", options)
+}
+
+// Gets a claimed batch's files ready, and returns its locked output and its command's variables.
+pub fn mark_started(folder: Mill, number: Int) -> (Output, List<exec.EnvVar>) {
+  _ = folder.read().open_stage(number)
+  output = lock_output(folder, number, forever) else panic("that wait has no end")
+  settings = folder.change((edit current) => {
+    current.start(number)
+
+    // What an earlier try printed mustn't be taken for part of this one's report.
+    output.file.resize(0)
+    output.file.sync()
+
+    pressed = current.loads_in(number)
+    rows = pressed.map(load => "{load.ticket}\t{load.weight}\t{load.grower}\n")
+    io.save(batch_file(folder, number, "loads"), rows.join(""))
+    variables(number, current.batches[number].kind, pressed)
+  })
+
+  (output, settings)
+}
+
+fn variables(number: Int, kind: Kind, pressed: [Load]) -> List<exec.EnvVar> {
+  weight = Thousandths.units(pressed.sum(load => load.weight.units))
+  [
+    exec.any_env("BATCH_NUMBER", "{number}"),
+    exec.any_env("BATCH_KG", "{weight}"),
+    exec.any_env("BATCH_VARIETY", kind.variety),
+    exec.any_env("BATCH_ORGANIC", if kind.is_organic { "yes" } else { "no" }),
+  ]
+}
+
+fn open_locked(folder: Mill, number: Int, name: Str, wait: Duration) -> io.File? {
+  io.make_folders("{folder.top}/batches/{number}", durable: false)
+  file = io.open_to_write(batch_file(folder, number, name), durable: false)
+  file.lock(wait) catch io.Error { reason: :busy, .. } { return none }
+  file
+}
+
+fn batch_file(folder: Mill, number: Int, name: Str) -> Path {
+  "{folder.top}/batches/{number}/{name}"
+}

@@ -1,0 +1,82 @@
+// What a station's process does from posting its load until it has the outcome. A waiter remembers
+// nothing that isn't on the board, so any other can carry on if it dies.
+import system
+import tasks
+import ./board { Board, Entry, Refusal }
+import ./loads { Load, Ticket }
+import ./mill { Mill }
+import ./press
+import ./receipts { Outcome }
+
+// The longest that a waiter goes without looking at the board, its batch's lock and the clock.
+const tick = 1s
+
+pub data Waiter { folder: Mill, ticket: Ticket, program: Setting }
+
+// Posts the load, unless this repeats an earlier post, and organizes the batch if it fills one.
+pub fn Waiter.post(self, load: Load, now: Moment) {
+  @organize((edit current) => {
+    earlier = current.entries.get(@ticket)?.load else @folder.outcome(@ticket)?.load()
+    if earlier is not some(posted) { return current.post(load, now) }
+    if not posted.is_same_delivery(load) { fail Refusal.ticket_taken(@ticket) }
+    Log.line("olives: {@ticket} was posted before, and keeps its first deadline")
+    none
+  })
+}
+
+pub fn Waiter.wait(self) -> Outcome {
+  var last_news = ""
+  loop {
+    current = @folder.read()
+    entry = current.entries.get(@ticket) else {
+      return @folder.outcome(@ticket) else fail Refusal.unknown_ticket(@ticket)
+    }
+
+    if news(current, entry) is some(latest) and latest != last_news {
+      Log.line("olives: {system.unquoted_line(latest)}")
+      last_news = latest
+    }
+
+    _ = tasks.sleep(@act(current, entry))
+  }
+}
+
+// Does whatever the load needs now, and returns how long it can then be left.
+fn Waiter.act(self, current: Board, entry: Entry) -> Duration {
+  match entry.place {
+    :waiting => {
+      left = current.due_at(entry.load) - Clock.now()
+      if left > 0s { return min(left, tick) }
+      @organize((edit latest) => latest.claim_if_due(@ticket, Clock.now()))
+    }
+    :withdrawn => @folder.finish_filing()
+    :batch(number) => match current.batches[number].stage {
+      :claimed => (press.take_charge(@folder, number, 0s) else return tick).run(@program)
+      :started => (press.lock_output(@folder, number, 0s) else return tick).conclude()
+      :stuck => return tick
+      :pressed(_) => @folder.finish_filing()
+    }
+  }
+
+  0s
+}
+
+// Runs the batch that `claim_batch` claims, if any. It takes charge before the claim is saved, so
+// that no other waiter can see the batch and get there first.
+fn Waiter.organize<E>(self, claim_batch: fn(edit Board) -> Int? fails E) {
+  claimed = @folder.change((edit current) => {
+    press.take_charge(@folder, try claim_batch(edit current), forever)
+  })
+
+  if take claimed is some(organizer) { organizer.run(@program) }
+}
+
+fn news(current: Board, entry: Entry) -> Text? {
+  load = entry.load
+  match entry.place {
+    :waiting => "{load.ticket} is waiting for a batch, until {load.deadline} at the latest"
+    :withdrawn => none
+    :batch(number) if current.batches[number].stage is :stuck => "batch {number} is stuck: its command reported no oil, so the miller has to record or retry it"
+    :batch(number) => "{load.ticket} is in batch {number}"
+  }
+}

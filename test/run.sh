@@ -1,0 +1,72 @@
+#!/bin/sh
+# Runs the built program, $PROGRAM, as real stations with a real batch command.
+set -eu
+
+fail() { echo "$*"; exit 1; }
+
+# Waits up to 30 s for a command to succeed.
+await() {
+  for _ in $(seq 600); do
+    if "$@" > /dev/null 2>&1; then return; fi
+    sleep 0.05
+  done
+  fail "gave up waiting for: $*"
+}
+
+# Starts a station in a session of its own, sets $station, and waits until its load is posted.
+post() {
+  ticket=$1 kg=$2
+  shift 2
+  setsid "$PROGRAM" "the mill" post "$ticket" --grower 'Fatima Z' --kg "$kg" --variety Picholine \
+    --press ./press "$@" > "$ticket.receipt" 2> "$ticket.log" &
+  station=$!
+  stations="$stations $station"
+  await grep -q olives: "$ticket.log"
+}
+
+expect_share() {
+  await test -s "$1.receipt"
+  grep -qx "share   $2 L" "$1.receipt" || fail "$1 should get $2 L: $(cat "$1.receipt" "$1.log")"
+}
+
+stations=
+trap '[ $? = 0 ] || kill $stations' EXIT
+
+# This command presses until `finish NUMBER LINE` is called, and then runs that line.
+cat > press <<'END'
+#!/bin/sh
+set -e
+{ echo "$BATCH_KG $BATCH_VARIETY $BATCH_ORGANIC"; cat; } >> "run-$BATCH_NUMBER"
+for _ in $(seq 600); do [ -e "end-$BATCH_NUMBER" ] || sleep 0.05; done
+. "./end-$BATCH_NUMBER"
+END
+chmod +x press
+finish() { echo "$2" > next; mv next "end-$1"; }
+
+"$PROGRAM" "the mill" init --capacity 1000
+
+# A full batch: the command is told about it, and both stations get receipts.
+finish 1 'echo oil 171.2'
+post a 250.5 --within 1h
+post b 700 --within 1h
+expect_share a 45.119
+expect_share b 126.081
+printf '950.500 picholine no\na\t250.500\tFatima Z\nb\t700.000\tFatima Z\n' | diff - run-1
+
+# A deadline, and a command whose report comes from a process that it leaves behind.
+finish 2 '(sleep 1.5; echo oil 20) &'
+post c 100 --within 2s --organic
+expect_share c 20.000
+grep -qx '100.000 picholine yes' run-2
+
+# The organizer's whole process group is killed during the pressing.
+post d 600 --within 1h
+post e 400 --within 1h
+await test -s run-3
+kill -9 -$station
+sleep 1.5  # The other waiter looks at the batch in this time, and has to leave it alone.
+finish 3 'echo oil 200'
+expect_share d 120.000
+"$PROGRAM" "the mill" wait e --press ./press > e.receipt
+expect_share e 80.000
+[ "$(grep -c picholine run-3)" = 1 ] || fail "batch 3 was pressed twice"
