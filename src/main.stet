@@ -20,6 +20,7 @@ type Action =
   | init(Init)                   // make the shared folder
   | post(ticket: Ticket, Post)   // post a load, and wait for its receipt
   | wait(ticket: Ticket, Press)  // wait for a load that's posted already
+  | withdraw(ticket: Ticket)     // take a load back, unless it's in a batch
   | launch(batch: Int, Press)    // only for this program's own use: become a batch's command
   | status                       // list the loads that aren't settled
 
@@ -95,6 +96,10 @@ fn run(folder: Mill, action: Action) -> u8 {
     :wait(ticket, options) => {
       check_runnable(options.press.setting())
       return print_outcome(Waiter { folder, ticket, program: options.press.setting() })
+    }
+    :withdraw(ticket) => {
+      folder.withdraw(ticket)
+      io.write_stdout("{ticket} is withdrawn\n")
     }
     :launch(batch, options) => {
       reason = press.launch(folder, batch, options.press.setting())

@@ -173,3 +173,55 @@ test "a post that can't be served leaves nothing on the board" {
     expect run_command("mill wait a --press press") == refusal("no load has the ticket a")
   })
 }
+
+test "a withdrawn load isn't pressed, and its station is told" {
+  at_mill(() => {
+    station = post("a", 600)
+    for _ in 0..2 {
+      expect run_command("mill withdraw a") == CommandResult { stdout: "a is withdrawn\n" }
+    }
+
+    expect station.wait_for_exit(2s) == 3 and station.stdout() == ""
+    expect run_command(post_line("a", 600)).exit_code == 3
+    expect receipt(post("b", 400, "--within 5s")) == "1: 80.000" and FakePress.history() == ["b"]
+  })
+}
+
+test "a load can't be withdrawn during or after its pressing" {
+  at_mill(() => {
+    station = post("a", 950)
+    too_late = refusal("it's too late to withdraw a, which is in batch 1")
+    expect run_command("mill withdraw a") == too_late
+    expect receipt(station) == "1: 190.000"
+    expect run_command("mill withdraw a") == too_late
+    expect run_command("mill withdraw b") == refusal("no load has the ticket b")
+  })
+}
+
+test "whatever fails, a withdrawal is whole or not made" {
+  at_mill(() => {
+    post("a", 600).signal(:kill)
+    check_all_or_nothing("mill withdraw a", reads: ["mill status"])
+  })
+}
+
+test "a withdrawal at the moment of a claim either wins or is refused" {
+  at_mill(() => {
+    first = post("a", 600)
+    (second, withdrawal) = simulate(
+      only: [],
+      () => tasks.all(
+        () => start_command(post_line("b", 400, "--within 1m")),
+        () => run_command("mill withdraw a"),
+      ),
+    )
+
+    expect receipt(second, 2m) == "1: 80.000"
+    if withdrawal.exit_code == 0 {
+      expect first.wait_for_exit(2s) == 3 and FakePress.history() == ["b"]
+    } else {
+      expect withdrawal == refusal("it's too late to withdraw a, which is in batch 1")
+      expect receipt(first) == "1: 120.000" and FakePress.history() == ["a b"]
+    }
+  })
+}

@@ -8,7 +8,7 @@
 // holder dies, so none is ever stale.
 import io
 import json { Json }
-import ./board { Board, Sizes }
+import ./board { Board, Refusal, Sizes }
 import ./loads { Ticket }
 import ./receipts { Outcome }
 
@@ -53,6 +53,15 @@ pub fn Mill.change<R: Owned, E>(self, step: fn(edit Board) -> R fails E) -> R {
   @save(current)
   @file_outcomes(edit current)
   result
+}
+
+// Claims take the same lock, so of a withdrawal and a claim at the same moment, exactly one wins.
+pub fn Mill.withdraw(self, ticket: Ticket) {
+  @change((edit current) => match @outcome(ticket) {
+    none => current.withdraw(ticket)
+    some(:withdrawn(_)) => {}
+    some(:pressed(receipt)) => fail Refusal.already_claimed(ticket, batch: receipt.batch)
+  })
 }
 
 // Files the outcomes of settled loads, in case whoever settled them died before doing so.

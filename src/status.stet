@@ -1,18 +1,19 @@
-// Shows the board to the miller.
+// Shows the miller the loads that aren't settled yet.
 import unicode
 import zone { Zone }
 import ./board { Board, Entry, Stage }
 
 pub fn describe(current: Board, now: Moment, local: Zone) -> Text {
   heading = "A batch is {current.sizes.full_at} to {current.sizes.capacity} kg.\n"
-  if current.entries.is_empty() { return "{heading}No loads are waiting.\n" }
+  unsettled = current.entries.values().filter(entry => not current.is_settled(entry))
+  if unsettled.is_empty() { return "{heading}No loads are waiting.\n" }
 
   var rows: List<List<Text>> = [["TICKET", "GROWER", "KG", "OLIVES", "DEADLINE", "STATE"]]
-  for ticket, entry in current.entries {
+  for entry in unsettled {
     load = entry.load
     deadline = local.format("%Y-%m-%d %H:%M", load.deadline)
     state = state_of(entry, current, now)
-    rows.push([ticket, load.grower, "{load.weight}", "{load.kind}", deadline, state])
+    rows.push([load.ticket, load.grower, "{load.weight}", "{load.kind}", deadline, state])
   }
 
   heading + unicode.format_table(rows, [:left, :left, :right])
