@@ -40,7 +40,7 @@ pub type Board {
   }
 
   claim every method except [drop_settled] { keeps_places(old self, self) }
-  claim every method except [drop_settled] { keeps_progress(old self, self) }
+  claim every method except [drop_settled, retry] { keeps_progress(old self, self) }
 
 pub Board is Json { is_saved = true }
 
@@ -156,9 +156,14 @@ pub fn Board.withdraw(edit self, ticket: Ticket) {
   entry.place = :withdrawn
 }
 
-// Returns the stage of a batch whose oil hasn't been recorded yet.
-pub fn Board.open_stage(self, number: Int) -> Stage {
+// Fails unless there has been a batch with this number.
+pub fn Board.check_batch(self, number: Int) {
   if not 1 <= number <= @last_batch { fail Refusal.unknown_batch(number) }
+}
+
+// Returns the stage of a batch whose oil hasn't been recorded yet.
+fn Board.open_stage(self, number: Int) -> Stage {
+  @check_batch(number)
   stage = @batches.get(number)?.stage else fail Refusal.already_recorded(batch: number)
   if stage is :pressed(_) { fail Refusal.already_recorded(batch: number) }
   stage
@@ -180,6 +185,25 @@ pub fn Board.conclude(edit self, number: Int, reported: Litres?) {
   if edit @batches.get(number) is some(batch) and batch.stage is :started {
     batch.stage = if reported is some(oil) { :pressed(oil) } else { :stuck }
   }
+}
+
+// Records the miller's own figure for a batch whose command isn't running.
+pub fn Board.record(edit self, number: Int, oil: Litres) {
+  claim if succeeds { @batches.get(number)?.stage == :pressed(oil) }
+
+  _ = @open_stage(number)
+  @batches[number].stage = :pressed(oil)
+}
+
+// Lets a stuck batch's command be started again, for the same loads.
+pub fn Board.retry(edit self, number: Int) {
+  claim @last_batch == old @last_batch
+  claim every other, batch in old @batches {
+    @batches.get(other) == batch or (other == number and batch.stage is :stuck)
+  }
+
+  if @open_stage(number) is :started { fail Refusal.already_started(batch: number) }
+  @batches[number].stage = :claimed
 }
 
 pub fn Board.is_settled(self, entry: Entry) -> Bool {

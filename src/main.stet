@@ -7,8 +7,9 @@ import system
 import unicode
 import zone
 import ./board { Sizes }
-import ./loads { Kilograms, Kind, Load, Name, Thousandths, Ticket }
+import ./loads { Kilograms, Kind, Litres, Load, Name, Thousandths, Ticket }
 import ./mill { Mill }
+import ./miller
 import ./press
 import ./status
 import ./waiter { Waiter }
@@ -17,12 +18,14 @@ import ./waiter { Waiter }
 data Olives { mill: cli.File, action: Action }
 
 type Action =
-  | init(Init)                   // make the shared folder
-  | post(ticket: Ticket, Post)   // post a load, and wait for its receipt
-  | wait(ticket: Ticket, Press)  // wait for a load that's posted already
-  | withdraw(ticket: Ticket)     // take a load back, unless it's in a batch
-  | launch(batch: Int, Press)    // only for this program's own use: become a batch's command
-  | status                       // list the loads that aren't settled
+  | init(Init)                          // make the shared folder
+  | post(ticket: Ticket, Post)          // post a load, and wait for its receipt
+  | wait(ticket: Ticket, Press)         // wait for a load that's posted already
+  | withdraw(ticket: Ticket)            // take a load back, unless it's in a batch
+  | record(batch: Int, litres: Litres)  // record the oil of a stuck batch
+  | retry(batch: Int)                   // have a stuck batch's command run again
+  | launch(batch: Int, Press)           // only for this program's own use: become a batch's command
+  | status                              // list the loads that aren't settled
 
 data Init {
   capacity: Kilograms,  // the most that a batch may weigh
@@ -101,6 +104,8 @@ fn run(folder: Mill, action: Action) -> u8 {
       folder.withdraw(ticket)
       io.write_stdout("{ticket} is withdrawn\n")
     }
+    :record(batch, litres) => miller.record(folder, batch, litres)
+    :retry(batch) => miller.retry(folder, batch)
     :launch(batch, options) => {
       reason = press.launch(folder, batch, options.press.setting())
       return io.report(exit_not_run, "olives: can't run {options.press.text()}: {reason}")

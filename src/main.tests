@@ -225,3 +225,55 @@ test "a withdrawal at the moment of a claim either wins or is refused" {
     }
   })
 }
+
+// Leaves batch 1 stuck, with the loads a and b, and returns their stations.
+fn jam_the_press() -> (HostProcess, HostProcess) {
+  FakePress.set_broken(true)
+  stations = (post("a", 600), post("b", 400))
+  wait(1m)
+  FakePress.set_broken(false)
+  stations
+}
+
+test "a batch with no report waits for the miller to record its oil" {
+  at_mill(() => {
+    (first, second) = jam_the_press()
+    expect first.exit_code() is none and first.stderr().contains("batch 1 is stuck")
+    expect run_command("mill status").stdout.count("batch 1, stuck") == 2
+    expect run_command("mill record 1 150.5") == CommandResult {}
+    expect receipt(first) == "1: 90.300" and receipt(second) == "1: 60.200"
+    expect run_command("mill {each("record 1 99", "retry 1")}")
+      == refusal("the oil of batch 1 has already been recorded")
+    expect FakePress.history() == ["a b"]
+  })
+}
+
+test "a retry presses the same loads, and no others" {
+  at_mill(() => {
+    (first, second) = jam_the_press()
+    late = post("c", 1)
+    expect run_command("mill retry 1") == CommandResult {}
+    expect receipt(first) == "1: 120.000" and receipt(second) == "1: 80.000"
+    expect late.exit_code() is none and FakePress.history() == ["a b", "a b"]
+  })
+}
+
+test "the miller can't overrule a command that's running, or one that has reported" {
+  at_mill(() => {
+    command = "mill {each("record 1 99", "retry 1")}"
+    expect run_command(command) == refusal("there's no batch 1")
+    post("a", 1000).signal(:kill)
+    expect run_command(command) == refusal("the command for batch 1 is still running")
+    wait(1m)
+    expect run_command(command) == refusal("the oil of batch 1 has already been recorded")
+    expect receipt(start_command("mill wait a --press press")) == "1: 200.000"
+  })
+}
+
+test "whatever fails, the miller's decision is whole or not made" {
+  at_mill(() => {
+    (first, second) = jam_the_press()
+    for station in [first, second] { station.signal(:kill) }
+    check_all_or_nothing("mill {each("record 1 99", "retry 1")}", reads: ["mill status"])
+  })
+}

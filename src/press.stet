@@ -26,6 +26,7 @@ pub fn take_charge(folder: Mill, number: Int, wait: Duration) -> Organizer? {
 
 // Returns none if the command, or someone who is reading its report, keeps it for all of `wait`.
 pub fn lock_output(folder: Mill, number: Int, wait: Duration) -> Output? {
+  folder.read().check_batch(number)
   Output { folder, number, file: try open_locked(folder, number, "output", wait) }
 }
 
@@ -80,7 +81,6 @@ pub fn launch(folder: Mill, number: Int, program: Setting) -> system.FsError {
 
 // Gets a claimed batch's files ready, and returns its locked output and its command's variables.
 pub fn mark_started(folder: Mill, number: Int) -> (Output, List<exec.EnvVar>) {
-  _ = folder.read().open_stage(number)
   output = lock_output(folder, number, forever) else panic("that wait has no end")
   settings = folder.change((edit current) => {
     current.start(number)
