@@ -3,7 +3,10 @@ import server/scenarios {
   CommandResult, HostProcess, check_all_or_nothing, read_file, run_command, start_command, wait,
   write_file,
 }
+import json
+import sim
 import tasks
+import ./receipts
 
 // What the fake batch command has done. It takes ten seconds, and makes a litre from five kilos.
 type PressLog { runs: List<Text> = [], is_broken: Bool = false }
@@ -276,4 +279,83 @@ test "whatever fails, the miller's decision is whole or not made" {
     for station in [first, second] { station.signal(:kill) }
     check_all_or_nothing("mill {each("record 1 99", "retry 1")}", reads: ["mill status"])
   })
+}
+
+test "wherever the organizer is killed, its batch is pressed once with nobody's help" {
+  at_mill(() => {
+    other = post("a", 600)
+    organizer = start_command(post_line("b", 400))
+    operation = each(1..=120)
+    (_, runs_before) = sim.pause_at_file_operation(
+      operation,
+      1m,
+      () => wait(20s),
+      _ => {
+        organizer.signal(:kill)
+        FakePress.history().size
+      },
+    )
+
+    if operation == 120 { expect runs_before == 1 }  // So no step before the pressing is left out.
+
+    // Either the dead station's load was posted, or the other one is pressed alone at its deadline.
+    expect receipt(other, 11m) == "1: 120.000"
+    expect FakePress.history() == ["a b"] or FakePress.history() == ["a"]
+    was_posted = FakePress.history() == ["a b"]
+    expect receipt(start_command(post_line("b", 400, "--within 0s")))
+      == if was_posted { "1: 80.000" } else { "2: 80.000" }
+  })
+}
+
+test "whatever fails, each load is pressed once or withdrawn, and receipts stand" {
+  set_time_limit(300s)
+  at_mill(() => {
+    lines = [
+      post_line("a", 600, "--within 4s"),
+      post_line("b", 400, "--within 4s"),
+      post_line("c", 350, "--within 4s"),
+    ]
+    first = start_command(lines[0])
+    wait(1s)
+    (stations, withdrawal) = simulate(() => {
+      started = [first, start_command(lines[1]), start_command(lines[2])]
+      result = run_command("mill withdraw a")
+      wait(16s)
+      (started, result)
+    })
+
+    // The stations start again, and the miller measures the oil of any batch that was interrupted.
+    again = lines.map(line => start_command(line))
+    wait(1m)
+    for number in 1..=3 { _ = run_command("mill record {number} 100") }
+    wait(5s)
+
+    pressed = FakePress.history().flat_map(run => run.words().map(word => Text(word)))
+    for i, ticket in ["a", "b", "c"] {
+      is_withdrawn = ticket == "a" and again[i].exit_code() == 3
+      expect is_withdrawn or again[i].exit_code() == 0
+      expect pressed.count(each => each == ticket) <= if is_withdrawn { 0 } else { 1 }
+      if stations[i].exit_code() is some(0 | 3) {
+        expect stations[i].exit_code() == again[i].exit_code()
+        expect stations[i].stdout() == again[i].stdout()
+      }
+    }
+
+    if withdrawal.exit_code == 0 { expect again[0].exit_code() == 3 }
+    expect_batches_add_up(["a", "b", "c"])
+  })
+}
+
+fn expect_batches_add_up(tickets: [Str]) {
+  var filed = List<receipts.Receipt>()
+  for ticket in tickets {
+    text = read_file("mill/receipts/{ticket}.json") else panic("every load has an outcome")
+    if json.decode<receipts.Outcome>(text) is :pressed(each) { filed.push(each) }
+  }
+
+  for one in filed {
+    batch = filed.filter(each => each.batch == one.batch)
+    expect batch.sum(each => each.share) == one.batch_oil
+    expect batch.sum(each => Thousandths(each.load.weight)) == one.batch_weight <= 1000
+  }
 }
