@@ -359,3 +359,12 @@ fn expect_batches_add_up(tickets: [Str]) {
     expect batch.sum(each => Thousandths(each.load.weight)) == one.batch_weight <= 1000
   }
 }
+
+test "a waiter hears of a change at once" {
+  at_mill(() => {
+    station = post("a", 600)
+    wait(each(100ms, 600ms))
+    expect run_command("mill withdraw a").exit_code == 0
+    expect station.wait_for_exit(50ms) == 3
+  })
+}

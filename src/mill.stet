@@ -6,11 +6,15 @@
 //
 // Files are replaced whole, so reading one needs no lock. The kernel releases a lock when its
 // holder dies, so none is ever stale.
+import file_watch
 import io
 import json { Json }
+import tasks
 import ./board { Board, Refusal, Sizes }
 import ./loads { Ticket }
 import ./receipts { Outcome }
+
+const board_name = "board.json"
 
 pub type Mill { pub readonly top: Path }
 
@@ -72,6 +76,29 @@ pub fn Mill.finish_filing(self) {
 // Returns what became of a load. Every load that has left the board has an outcome.
 pub fn Mill.outcome(self, ticket: Ticket) -> Outcome? { read_saved<Outcome>(@outcome_file(ticket)) }
 
+// Tells a waiter when the board has been saved. It only saves time: without inotify, as when the
+// user's watches have run out, every sleep just lasts its full length.
+pub type Alarm { watch: file_watch.TreeWatch? }
+
+pub fn Mill.alarm(self) -> Alarm {
+  Alarm { watch: some(file_watch.watch_tree(@top, ["/batches", "/receipts"])) catch _ { none } }
+}
+
+// Returns after `limit`, or sooner if the board has been saved since the last call.
+pub fn Alarm.sleep(edit self, limit: Duration) {
+  if edit @watch is some(watch) {
+    tasks.limit_waits(limit, () => wait_for_save(edit watch)) catch _ { @watch = none }
+  } else {
+    _ = tasks.sleep(limit)
+  }
+}
+
+fn wait_for_save(edit watch: file_watch.TreeWatch) {
+  while watch.next() is some(changes) {
+    if changes.any(change => change.name == board_name.bytes) { return }
+  }
+}
+
 // If this is interrupted, the loads are still on the board, and the next change files them again.
 fn Mill.file_outcomes(self, edit current: Board) {
   outcomes = current.outcomes()
@@ -89,7 +116,7 @@ fn Mill.lock(self) -> io.File {
 }
 
 fn Mill.save(self, current: Board) { write_saved(@board_file(), current) }
-fn Mill.board_file(self) -> Path { "{@top}/board.json" }
+fn Mill.board_file(self) -> Path { "{@top}/{board_name}" }
 fn Mill.outcome_file(self, ticket: Str) -> Path { "{@top}/receipts/{ticket}.json" }
 
 fn read_saved<T: Json + Owned>(file: Path) -> T? {

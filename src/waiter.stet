@@ -1,7 +1,6 @@
 // What a station's process does from posting its load until it has the outcome. A waiter remembers
 // nothing that isn't on the board, so any other can carry on if it dies.
 import system
-import tasks
 import ./board { Board, Entry, Refusal }
 import ./loads { Load, Ticket }
 import ./mill { Mill }
@@ -25,7 +24,8 @@ pub fn Waiter.post(self, load: Load, now: Moment) {
 }
 
 pub fn Waiter.wait(self) -> Outcome {
-  var last_news = ""
+  // The alarm is set before the first look at the board, so that no change falls between them.
+  var alarm = @folder.alarm(), last_news = ""
   loop {
     current = @folder.read()
     entry = current.entries.get(@ticket) else {
@@ -37,7 +37,8 @@ pub fn Waiter.wait(self) -> Outcome {
       last_news = latest
     }
 
-    _ = tasks.sleep(@act(current, entry))
+    pause = @act(current, entry)
+    if pause > 0s { alarm.sleep(pause) }
   }
 }
 
