@@ -4,21 +4,25 @@
 // The weights from `low` to `high`, in grams.
 pub data Span { low: Int, high: Int }
 
-fn Span.has(self, grams: Int) -> Bool { @low <= grams <= @high }
+// Totals from which the goal can be reached, as long as the last `needs` weights are still to be
+// chosen from. A list of these is sorted and has no overlaps. It stays short unless the goal is
+// very narrow, and even then has at most one for each gram.
+data Foothold { low: Int, high: Int, needs: Int }
 
 // Returns the positions of some weights whose total is within `goal`, or none if there's no such
 // choice. Of all the choices, it's the one that favors the earliest weights, so put the most urgent
 // first.
 pub fn choose(weights: [Int], goal: Span) -> List<Int>? {
-  // With the last n weights still to choose from, the goal can be reached from hopeful[n]. Spans
-  // are as wide as the goal, so there are few of them unless that's very narrow.
-  var hopeful: List<List<Span>> = [[goal]]
-  for weight in reverse weights { hopeful.push(with_weight(hopeful[hopeful.size - 1], weight)) }
-  if not hopeful[weights.size].any(span => span.has(0)) { return none }
+  var footholds: List<Foothold> = [Foothold { low: goal.low, high: goal.high, needs: 0 }]
+  for position, weight in reverse weights {
+    footholds = widened(footholds, weight, weights.size - position)
+  }
+
+  if not can_finish(footholds, 0, weights.size) { return none }
 
   var chosen = List<Int>(), total = 0
   for position, weight in weights {
-    if hopeful[weights.size - position - 1].any(span => span.has(total + weight)) {
+    if can_finish(footholds, total + weight, weights.size - position - 1) {
       chosen.push(position)
       total += weight
     }
@@ -27,20 +31,34 @@ pub fn choose(weights: [Int], goal: Span) -> List<Int>? {
   chosen
 }
 
-// Returns the totals that are in `spans`, or would be after adding `weight`.
-fn with_weight(spans: [Span], weight: Int) -> List<Span> {
-  lighter = spans.map(span => Span { low: span.low - weight, high: span.high - weight })
-  var all = lighter.filter(span => span.high >= 0) + spans
-  all.sort_by_int(span => span.low)
+fn can_finish(footholds: [Foothold], total: Int, weights_left: Int) -> Bool {
+  found = footholds.get(footholds.partition_point(each => each.high < total)) else return false
+  found.low <= total and found.needs <= weights_left
+}
 
-  var joined = List<Span>()
-  for span in all {
-    if edit joined.last() is some(last) and span.low <= last.high + 1 {
-      last.high = max(last.high, span.high)
-    } else {
-      joined.push(span)
+// Returns the known footholds, with a new one wherever adding `weight` leads from a gap to one.
+fn widened(known: [Foothold], weight: Int, needs: Int) -> List<Foothold> {
+  var all = List<Foothold>(), next = 0, done = -1  // `all` is complete for totals up to `done`.
+  for target in known {
+    end = target.high - weight
+    while done < end {
+      low = max(target.low - weight, done + 1)
+      if known[next].low <= low {
+        all.push(known[next])
+        done = known[next].high
+        next += 1
+        continue
+      }
+
+      done = min(end, known[next].low - 1)
+      if edit all.last() is some(last) and last.needs == needs and last.high + 1 == low {
+        last.high = done
+      } else {
+        all.push(Foothold { low, high: done, needs })
+      }
     }
   }
 
-  joined
+  all.extend(known[next..])
+  all
 }

@@ -1,3 +1,5 @@
+import tasks
+
 test "a load that's in the way is passed over" {
   expect choose([600, 500, 450], Span { low: 900, high: 1000 }) == [1, 2]
 }
@@ -28,4 +30,12 @@ test "matches a search of every choice" (few: FewWeights, high: u8, slack: u8) {
   weights = few.map(grams => Int(grams))
   goal = Span { low: Int(high) % 100 - Int(slack) % 8, high: Int(high) % 100 }
   expect choose(weights, goal) == choose_slowly(weights, goal)
+}
+
+// Every total is even and the goal is odd, so no two footholds ever join.
+test "a goal of one exact gram takes little memory" {
+  weights = List.filled_by(200, i => 2 * (1000 + i * 7919 % 9000))
+  limits = tasks.Limits { memory: 32 << 20 }
+  expect tasks.isolated(limits: limits, () => choose(weights, Span { low: 200_001, high: 200_001 }))
+    is none
 }
