@@ -35,8 +35,9 @@ pub type Board {
   }
 
   // No batch is over capacity.
+  // allow(slow-guard): the board only keeps unsettled batches, and there are few of those.
   claim every number, _ in @batches {
-    @entries.values().sum(entry => entry.grams_in(number)) <= @sizes.capacity.units
+    @entries.map((_, entry) => entry.grams_in(number)).sum() <= @sizes.capacity.units
   }
 
   claim every method except [drop_settled] { keeps_places(old self, self) }
@@ -71,7 +72,7 @@ fn Entry.grams_in(self, number: Int) -> Int {
 }
 
 spec fn Board.grams_in(self, number: Int) -> Int {
-  @entries.values().sum(entry => entry.grams_in(number))
+  @entries.map((_, entry) => entry.grams_in(number)).sum()
 }
 
 pub type Refusal =

@@ -48,13 +48,16 @@ pub fn Mill.read(self) -> Board {
 }
 
 // Lets `step` change the board while every other change waits, and makes that durable with one
-// rename. It saves even if nothing changed, as an earlier writer may have died before its sync.
+// rename.
 pub fn Mill.change<R: Owned, E>(self, step: fn(edit Board) -> R fails E) -> R {
   _ = @read()  // This keeps a lock file out of a folder that was named by mistake.
   _lock = @lock()
-  var current = @read()
+  before = @read()
+  var current = copy before
   result = step(edit current)
-  @save(current)
+
+  // A needless save would wake every waiter. But the last writer may have died before its sync.
+  if current == before { io.sync(@top) } else { @save(current) }
   @file_outcomes(edit current)
   result
 }
