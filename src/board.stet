@@ -105,6 +105,21 @@ pub fn Board.new(sizes: Sizes) -> Board { Board { sizes } }
 
 // Returns a batch's loads, in the order that they were posted.
 pub fn Board.loads_in(self, number: Int) -> List<Load> {
+  // What goes to the press never overflows it, and never has organic fruit with other fruit.
+  claim result.sum(load => load.weight.units) <= @sizes.capacity.units
+  claim every a in result {
+    every b in result { a.kind == b.kind }
+  }
+
+  // It has each load that was put in this batch, and no other.
+  claim every load in result {
+    @entries.get(load.ticket) == Entry { load, place: :batch(number) }
+  }
+
+  claim every _, entry in @entries {
+    if entry.place == :batch(number) { result.has(entry.load) }
+  }
+
   @entries.values().filter(entry => entry.place == :batch(number)).map(entry => entry.load)
 }
 

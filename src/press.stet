@@ -63,6 +63,8 @@ pub fn Output.conclude(self) {
 
 // Is the launcher. It returns only if the command can't be run.
 pub fn launch(folder: Mill, number: Int, program: Setting) -> system.FsError {
+  claim before exec.replace(_, _) { mark_started(number: number) returned _ }
+
   (output, settings) = mark_started(folder, number)
   stream = match Exec.from_file(output.file.handle, 0) {
     :ok(stream) => stream
