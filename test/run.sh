@@ -30,7 +30,7 @@ expect_share() {
 }
 
 stations=
-trap '[ $? = 0 ] || kill $stations' EXIT
+trap '[ $? = 0 ] || kill -9 $stations 2> /dev/null' EXIT
 
 # This command presses until `finish NUMBER LINE` is called, and then runs that line.
 cat > press <<'END'
@@ -70,3 +70,30 @@ expect_share d 120.000
 "$PROGRAM" "the mill" wait e --press ./press > e.receipt
 expect_share e 80.000
 [ "$(grep -c picholine run-3)" = 1 ] || fail "batch 3 was pressed twice"
+
+# The command dies halfway through its report. The retry's report has to be read by itself.
+finish 4 'printf "oil 1"; kill -9 $$'
+post f 1000 --within 1h
+await grep -q 'batch 4 is stuck' f.log
+finish 4 'echo oil 180'
+"$PROGRAM" "the mill" retry 4
+expect_share f 180.000
+
+# The organizer is suspended during the pressing, which holds up nobody else's receipt.
+post g 500 --within 99999999h
+post h 500 --within 1h
+await test -s run-5
+kill -STOP $station
+finish 5 'echo oil 0.001'
+await test -s g.receipt
+kill -CONT $station
+expect_share g 0.001
+expect_share h 0.000
+
+# The command can't be run after all, so the miller presses by hand.
+echo 'not a program' > press
+post i 1000 --within 1h
+await grep -q 'batch 6 is stuck' i.log
+grep -q "can't run ./press" "the mill/batches/6/errors"
+"$PROGRAM" "the mill" record 6 175
+expect_share i 175.000
