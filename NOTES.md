@@ -14,3 +14,20 @@
 5. My share follows my load's weight, and a batch's shares add up exactly to the oil recorded.
 6. A batch's command is never started a second time unless the miller asks for that.
 7. While my station waits, my load is claimed as soon as it helps fill a batch or its deadline arrives, and I get my receipt once the oil is recorded.
+
+## Other rules
+- A weight is 0.001 to 1,000,000 kg, and an amount of oil is 0 to 1,000,000 L. More than three decimal places are refused, not rounded.
+- A load is never split, so one that's heavier than the capacity is refused. One that fills a batch by itself is pressed at once.
+- A deadline that has passed is refused as a likely typo. `--within 0s` presses at once.
+- A deadline is when the batch is claimed and its command is started, and not when the pressing ends.
+- If a new load could fill a batch in several ways, the earliest deadline gets a place first, and then the earliest post.
+- A batch that's claimed at a deadline has its organizer's load, and then each compatible load that still fits, in that same order.
+- A waiter only organizes a batch that has its own load. So a load with no waiter is pressed at its deadline only if it fits with a load that has one. Otherwise `status` shows it as overdue until someone runs `wait`.
+- Varieties are compared without regard to case or surrounding spaces, and are shown in lower case.
+- A ticket is 1 to 64 ASCII letters, digits, dashes or underscores, and doesn't begin with a dash. It's never used for a second load, even after a withdrawal.
+- Posting a ticket again keeps its first deadline, and is refused if its grower, weight, variety or organic status differs.
+- Shares are rounded down to the millilitre. The millilitres that are left go to the loads that lost the most by that, or to the earlier post of two.
+- A report with no newline, two reports, or one that isn't a valid amount counts as no report.
+- `record` and `retry` are refused while the command is running and once the oil is recorded. `record` also accepts a batch whose command was never started.
+- A mill's sizes can't be changed. For another press or season, make another folder.
+- `status` shows deadlines in the machine's time zone. Messages and files give them in UTC.
