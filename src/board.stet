@@ -262,6 +262,13 @@ pub fn Board.drop_settled(edit self) {
 
   claim every number, batch in @batches { (old @batches).get(number) == batch }
 
+  // Nobody's load is forgotten while it's waiting, or before its batch's oil is recorded.
+  claim every ticket, entry in old @entries {
+    @entries.get(ticket) == entry
+      or entry.place is :withdrawn
+      or (entry.place is :batch(number) and (old @batches).get(number)?.stage is some(:pressed(_)))
+  }
+
   was = copy self
   @entries.retain((_, entry) => not was.is_settled(entry))
   @batches.retain((_, batch) => batch.stage is not :pressed(_))

@@ -77,7 +77,8 @@ fn news(current: Board, entry: Entry) -> Text? {
   match entry.place {
     :waiting => "{load.ticket} is waiting for a batch, until {load.deadline} at the latest"
     :withdrawn => none
-    :batch(number) if current.batches[number].stage is :stuck => "batch {number} is stuck: its command reported no oil, so the miller has to record or retry it"
+    :batch(number) if current.batches[number].stage is :stuck =>
+      "batch {number} is stuck with no oil reported, until the miller records or retries it"
     :batch(number) => "{load.ticket} is in batch {number}"
   }
 }
