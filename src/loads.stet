@@ -41,5 +41,11 @@ pub Kind is Shown {
 // Whether two posts describe one delivery. A deadline may be counted from the time of the post, so
 // it can differ when a station repeats itself.
 pub fn Load.is_same_delivery(self, other: Load) -> Bool {
+  claim result
+    == (@ticket == other.ticket
+      and @grower == other.grower
+      and @weight == other.weight
+      and @kind == other.kind)
+
   self == Load { ..other, deadline: @deadline }
 }

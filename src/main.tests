@@ -160,6 +160,41 @@ test "a ticket is one delivery's for good, and posting it again only waits" {
   })
 }
 
+test "a ticket that's posted again with any other detail is refused, wherever its load is" {
+  at_mill(() => {
+    _ = post("a", 500)
+    match each("waiting", "pressing", "pressed", "withdrawn") {
+      "pressing" => _ = post("b", 500)
+      "pressed" => expect receipt(post("b", 500)) == "1: 100.000"
+      "withdrawn" => expect run_command("mill withdraw a").exit_code == 0
+      else => {}
+    }
+
+    board_before = read_file("mill/board.json")
+    same = post_line("a", 500)
+    for line in [
+      same + " --organic",
+      same.replace("picholine", "haouzia"),
+      same.replace("Amina", "Youssef"),
+      same.replace("500", "500.001"),
+    ] {
+      expect run_command(line) == refusal("another load has the ticket a")
+    }
+
+    expect read_file("mill/board.json") == board_before
+  })
+}
+
+test "a ticket that's posted again keeps its first deadline" {
+  at_mill(() => {
+    post("a", 500, "--within 1m").signal(:kill)
+    again = post("a", 500, each("--within 0s", "--within 1h", "--by 1999-01-01T12:00:00Z"))
+    wait(55s)
+    expect FakePress.history().is_empty()
+    expect receipt(again, 15s) == "1: 100.000"
+  })
+}
+
 test "a post that can't be served leaves nothing on the board" {
   at_mill(() => {
     Exec.only_scripts = true
