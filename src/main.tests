@@ -70,6 +70,19 @@ fn receipt(station: HostProcess, limit: Duration = 30s) -> Text {
   "{lines[3][1].trim_suffix(",")}: {lines[4][1]}"
 }
 
+// Runs the test once for each file operation of the next `limit`, and kills the process just before
+// that one.
+fn kill_at_each_step(process: HostProcess, limit: Duration) {
+  operation = each(1..=150)
+  (_, killed) =
+    sim.pause_at_file_operation(operation, 1m, () => wait(limit), _ => process.signal(:kill))
+  if operation == 1 { expect killed is not none }
+  if operation == 150 { expect killed is none }  // So no step is left out.
+}
+
+// How long a waiter may take to notice something that doesn't wake it, with a little to act on it.
+const notice_limit = 1s + 50ms
+
 fn refusal(message: Str) -> CommandResult {
   CommandResult { exit_code: 1, stderr: "olives: {message}\n" }
 }
@@ -401,5 +414,47 @@ test "a waiter hears of a change at once" {
     wait(each(100ms, 600ms))
     expect run_command("mill withdraw a").exit_code == 0
     expect station.wait_for_exit(50ms) == 3
+  })
+}
+
+test "wherever the organizer dies once the command has ended, the others get their receipts" {
+  at_mill(() => {
+    (other, organizer) = (post("a", 600), post("b", 400))
+    other.signal(:stop)  // So it can't do the filing first.
+    wait(8s - 100ms)
+    kill_at_each_step(organizer, 1s)
+
+    other.signal(:cont)
+    expect receipt(other, notice_limit) == "1: 120.000"
+    expect receipt(start_command("mill wait b --press press"), 50ms) == "1: 80.000"
+    expect FakePress.history() == ["a b"]
+  })
+}
+
+test "wherever the miller's command dies, oil that it recorded reaches the waiters" {
+  at_mill(() => {
+    (first, second) = jam_the_press()
+    for station in [first, second] { station.signal(:stop) }
+    kill_at_each_step(start_command("mill record 1 150.5"), 1s)
+
+    is_recorded = not run_command("mill status").stdout.contains("batch 1")
+    if not is_recorded {
+      expect run_command("mill record 1 150.5") == CommandResult {}
+    }
+
+    for station in [first, second] { station.signal(:cont) }
+    expect receipt(first, notice_limit) == "1: 90.300" and receipt(second, 50ms) == "1: 60.200"
+  })
+}
+
+test "wherever a withdrawal dies, a load that it took back has its station told" {
+  at_mill(() => {
+    station = post("a", 600)
+    station.signal(:stop)
+    kill_at_each_step(start_command("mill withdraw a"), 1s)
+
+    is_withdrawn = not run_command("mill status").stdout.contains("Amina")
+    station.signal(:cont)
+    expect station.wait_for_exit(notice_limit) == if is_withdrawn { some(3) } else { none }
   })
 }
