@@ -1,7 +1,7 @@
 // These tests run the real main as several processes on a simulated machine.
 import server/scenarios {
-  CommandResult, HostProcess, check_all_or_nothing, read_file, run_command, start_command, wait,
-  write_file,
+  CommandResult, HostProcess, check_all_or_nothing, main_host, move_clock, read_file, run_command,
+  start_command, wait, wait_for, write_file,
 }
 import json
 import sim
@@ -456,5 +456,77 @@ test "wherever a withdrawal dies, a load that it took back has its station told"
     is_withdrawn = not run_command("mill status").stdout.contains("Amina")
     station.signal(:cont)
     expect station.wait_for_exit(notice_limit) == if is_withdrawn { some(3) } else { none }
+  })
+}
+
+test "a waiter takes over within a second from an organizer that dies before the start" {
+  at_mill(() => {
+    other = post("a", 600)
+    other.signal(:stop)
+    organizer = start_command(post_line("b", 400))
+    operation = each(1..=120)
+    _ = sim.pause_at_file_operation(operation, 1m, () => wait(1s), _ => organizer.signal(:stop))
+    if operation == 120 { expect FakePress.history() == ["a b"] }  // So no step is left out.
+
+    // The other waiter sees whatever was saved and goes back to sleep, and a death wakes nobody.
+    other.signal(:cont)
+    wait(each(100ms, 1100ms, 2900ms))
+    is_claimed = run_command("mill status").stdout.contains("batch 1")
+    organizer.signal(:kill)
+    wait(notice_limit)
+    expect FakePress.history() == if is_claimed { ["a b"] } else { [] }
+  })
+}
+
+test "a waiter reads the report within a second if the organizer has died" {
+  at_mill(() => {
+    (other, organizer) = (post("a", 600), post("b", 400))
+    organizer.signal(:kill)
+
+    // This wakes the waiter, and so sets where the command's end falls between two of its looks.
+    wait(100ms * each(0..20))
+    _ = start_command(post_line("c", 1))
+    wait_for(10s, () => read_file("mill/batches/1/output") != "")
+    expect receipt(other, notice_limit) == "1: 120.000"
+  })
+}
+
+test "a batch is claimed at its deadline, and neither before nor after" {
+  sim.set_max_delay(0ms)
+  at_mill(() => {
+    within = each(250ms, 1500ms, 61_700ms)
+    by_date = each(true, false)
+    deadline = if by_date { "--by {Clock.now() + within}" } else { "--within {within.ms()}ms" }
+    _ = start_command(post_line("a", 100, deadline))
+    wait(within - 50ms)
+    expect FakePress.history().is_empty()
+    wait(100ms)
+    expect FakePress.history() == ["a"]
+  })
+}
+
+test "a deadline follows the clock when that's set" {
+  at_mill(() => {
+    _ = post("a", 100, "--within 1m")
+    move_clock(-1h)
+    wait(2m + each(0s, 1s))
+    expect FakePress.history().is_empty()
+    move_clock(1h)
+    wait(notice_limit)
+    expect FakePress.history() == ["a"]
+  })
+}
+
+test "with no inotify, a waiter still hears of a change within a second" {
+  at_mill(() => {
+    main_host().edit_disk((edit disk) => disk.max_watches = 0)
+    (first, second) = jam_the_press()
+    waiting = post("c", 600)
+    wait(each(100ms, 1100ms))
+    expect run_command("mill record 1 150.5") == CommandResult {}
+    expect run_command("mill withdraw c").exit_code == 0
+    wait(notice_limit)
+    expect receipt(first, 0s) == "1: 90.300" and receipt(second, 0s) == "1: 60.200"
+    expect waiting.exit_code() == 3
   })
 }
