@@ -32,6 +32,8 @@ fn launch_fake_press() -> u8 {
 
 fn play_press(number: Int) {
   _locked = press.mark_started(Mill("mill"), number)
+  output = io.open_to_write("mill/batches/{number}/output", durable: false)
+  output.add("grind\n")
   input = read_file("mill/batches/{number}/loads") else panic("the launcher saved this")
   rows = input.lines().map(line => line.split('\t').list())
   works = FakePress.begin(rows.map(row => row[0]).join(" "))
@@ -39,7 +41,6 @@ fn play_press(number: Int) {
   if not works { fail error.other("the press is jammed") }
 
   weight = rows.sum(row => Thousandths.read(row[1]) else panic("that's a weight"))
-  output = io.open_to_write("mill/batches/{number}/output", durable: false)
   output.add("oil {weight.div(5, :down)}\n")
 }
 
@@ -309,6 +310,26 @@ test "a retry presses the same loads, and no others" {
   })
 }
 
+test "after a power cut in a retry, nothing that the earlier try printed is taken for a report" {
+  at_mill(() => {
+    _ = jam_the_press()
+
+    // Two reports count as none. But the retry's first line is just long enough to cover the first.
+    write_file("mill/batches/1/output", "oil 1\noil 2\n")
+    io.sync_tree("mill")  // The kernel does this while the miller decides.
+    expect run_command("mill retry 1") == CommandResult {}
+    wait_for(2s, () => FakePress.history().size == 2)
+    main_host().kill()
+    seed = each(0..50)
+    main_host().edit_disk((edit disk) => disk.restart(seed))
+
+    station = start_command("mill wait a --press press")
+    wait(1m)
+    expect station.exit_code() is none and station.stderr().contains("batch 1 is stuck")
+    expect FakePress.history() == ["a b", "a b"]
+  })
+}
+
 test "the miller can't overrule a command that's running, or one that has reported" {
   at_mill(() => {
     command = "mill {each("record 1 99", "retry 1")}"
@@ -486,7 +507,7 @@ test "a waiter reads the report within a second if the organizer has died" {
     // This wakes the waiter, and so sets where the command's end falls between two of its looks.
     wait(100ms * each(0..20))
     _ = start_command(post_line("c", 1))
-    wait_for(10s, () => read_file("mill/batches/1/output") != "")
+    wait_for(10s, () => read_file("mill/batches/1/output") == "grind\noil 200.000\n")
     expect receipt(other, notice_limit) == "1: 120.000"
   })
 }
