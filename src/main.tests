@@ -9,7 +9,8 @@ import tasks
 import ./receipts
 
 // What the fake batch command has done. It takes ten seconds, and makes a litre from five kilos.
-type PressLog { runs: List<Text> = [], is_broken: Bool = false }
+// Then it closes its output, and rinses for as long as it's told to before it exits.
+type PressLog { runs: List<Text> = [], is_broken: Bool = false, rinse: Duration = 0s }
 
 fn PressLog.begin(edit self, tickets: Str) -> Bool {
   @runs.push(copy tickets)
@@ -18,19 +19,22 @@ fn PressLog.begin(edit self, tickets: Str) -> Bool {
 
 fn PressLog.history(self) -> List<Text> { @runs }
 fn PressLog.set_broken(edit self, is_broken: Bool) { @is_broken = is_broken }
+fn PressLog.rinse_time(self) -> Duration { @rinse }
+fn PressLog.set_rinse_time(edit self, time: Duration) { @rinse = time }
 
-shared port FakePress = PressLog { begin, history, set_broken }
+shared port FakePress = PressLog { begin, history, set_broken, rinse_time, set_rinse_time }
 with scenarios, FakePress = PressLog {}
 
 // A simulated process can't turn into another program. So this does the launcher's work up to that
 // point, and then plays the command. The scripts in test/ cover the real thing.
 fn launch_fake_press() -> u8 {
   number = Env.args()[2].to_int() else panic("that's the batch's number")
-  play_press(number) catch e { return io.report(1, "{e}") }
-  0
+  code = play_press(number) catch e { io.report(1, "{e}") }
+  if FakePress.rinse_time() > 0s { _ = tasks.sleep(FakePress.rinse_time()) }
+  code
 }
 
-fn play_press(number: Int) {
+fn play_press(number: Int) -> u8 {
   _locked = press.mark_started(Mill("mill"), number)
   output = io.open_to_write("mill/batches/{number}/output", durable: false)
   output.add("grind\n")
@@ -42,6 +46,7 @@ fn play_press(number: Int) {
 
   weight = rows.sum(row => Thousandths.read(row[1]) else panic("that's a weight"))
   output.add("oil {weight.div(5, :down)}\n")
+  0
 }
 
 // Runs a scene in which the folder `mill` takes batches of 900 to 1,000 kg.
@@ -69,6 +74,10 @@ fn receipt(station: HostProcess, limit: Duration = 30s) -> Text {
   expect station.wait_for_exit(limit) == 0
   lines = station.stdout().lines().map(line => line.words().list())
   "{lines[3][1].trim_suffix(",")}: {lines[4][1]}"
+}
+
+fn wait_for_report() {
+  wait_for(10s, () => (read_file("mill/batches/1/output") else "").contains("oil"))
 }
 
 // Runs the test once for each file operation of the next `limit`, and kills the process just before
@@ -507,7 +516,7 @@ test "a waiter reads the report within a second if the organizer has died" {
     // This wakes the waiter, and so sets where the command's end falls between two of its looks.
     wait(100ms * each(0..20))
     _ = start_command(post_line("c", 1))
-    wait_for(10s, () => read_file("mill/batches/1/output") == "grind\noil 200.000\n")
+    wait_for_report()
     expect receipt(other, notice_limit) == "1: 120.000"
   })
 }
@@ -549,5 +558,29 @@ test "with no inotify, a waiter still hears of a change within a second" {
     wait(notice_limit)
     expect receipt(first, 0s) == "1: 90.300" and receipt(second, 0s) == "1: 60.200"
     expect waiting.exit_code() == 3
+  })
+}
+
+test "a command that lingers after closing its output doesn't hold up its organizer's receipt" {
+  sim.set_max_delay(0ms)
+  at_mill(() => {
+    FakePress.set_rinse_time(1h)
+    other = post("a", 600)
+    if each(true, false) { other.signal(:kill) }
+    organizer = post("b", 400)
+    wait_for_report()
+    expect receipt(organizer, notice_limit) == "1: 80.000"
+  })
+}
+
+test "a retry isn't held up by the earlier try's organizer or command" {
+  at_mill(() => {
+    FakePress.set_broken(true)
+    (other, organizer) = (post("a", 600), post("b", 400))
+    if each(true, false) { organizer.signal(:stop) } else { FakePress.set_rinse_time(1h) }
+    wait(1m)
+    FakePress.set_broken(false)
+    expect run_command("mill retry 1") == CommandResult {}
+    expect receipt(other, 12s) == "1: 120.000" and FakePress.history() == ["a b", "a b"]
   })
 }

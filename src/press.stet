@@ -1,8 +1,9 @@
 // Runs the batch command. Each batch has a folder, batches/NUMBER, with the command's three streams
 // in the files `loads`, `output` and `errors`. Two locks say who is still alive:
 //
-// - The waiter that organizes the batch locks `organizer`. It starts a *launcher*, which is a copy
-//   of this program in a session of its own, so that the pressing goes on if the organizer dies.
+// - The waiter that organizes the batch locks `organizer-1`, or for a retry the next number, so
+//   that an earlier organizer can't be in its way. It starts a *launcher*, which is a copy of this
+//   program in a session of its own, so that the pressing goes on if the organizer dies.
 // - The launcher locks `output`, marks the batch as started and turns into the command, which keeps
 //   that open file as its standard output. So this lock is free only when nothing is left that
 //   could report the oil. A batch's stage is only changed by whoever holds it.
@@ -10,18 +11,23 @@ import error
 import exec
 import io
 import system
+import tasks
+import ./board { Batch }
 import ./loads { Kind, Load, Thousandths }
 import ./mill { Mill }
 import ./report
 
-pub unique type Organizer { folder: Mill, number: Int, lock: io.File }
+pub unique type Organizer { folder: Mill, number: Int, claimed: Batch, lock: io.File }
 pub unique type Output { folder: Mill, number: Int, file: io.File }
 
 pub fn check_exists(program: Setting) { exec.check_exists("{program}") }
 
 // Returns none if another waiter stays in charge for all of `wait`.
-pub fn take_charge(folder: Mill, number: Int, wait: Duration) -> Organizer? {
-  Organizer { folder, number, lock: try open_locked(folder, number, "organizer", wait) }
+pub fn take_charge(folder: Mill, number: Int, claimed: Batch, wait: Duration) -> Organizer? {
+  require claimed.stage is :claimed
+
+  lock = try open_locked(folder, number, "organizer-{claimed.starts + 1}", wait)
+  Organizer { folder, number, claimed, lock }
 }
 
 // Returns none if the command, or someone who is reading its report, keeps it for all of `wait`.
@@ -30,23 +36,30 @@ pub fn lock_output(folder: Mill, number: Int, wait: Duration) -> Output? {
   Output { folder, number, file: try open_locked(folder, number, "output", wait) }
 }
 
-// Starts the command unless that has been done, and waits for it to end.
-pub fn Organizer.run(take self, program: Setting) {
-  before = copy @folder.read().batches.get(@number)
-  if before?.stage != :claimed { return }
+// Starts the command unless that has been done, and waits for it to end. Nothing tells of a command
+// that closes its output and runs on, so this looks for that once in each `interval`.
+pub fn Organizer.run(take self, program: Setting, interval: Duration) {
+  if not @is_unstarted() { return }
 
   Log.line("olives: this station is organizing batch {@number}")
   errors = batch_file(@folder, @number, "errors")
   (top, press) = (exec.any_argument(@folder.top), exec.any_argument(program))
   launcher: Command = "/proc/self/exe {top} launch {@number} --press={press}"
   options = exec.Start { error: :file(errors, :append), group: :new_session }
-  ending = match exec.start_detached(launcher, options) {
-    :started(child) => exec.wait_for_end(child)
+  child = match exec.start_detached(launcher, options) {
+    :started(started) => started
     :not_runnable => fail error.other("this program can't start a copy of itself")
     :failed(reason) => fail error.other("batch {@number} couldn't be started: {reason}")
   }
 
-  if @folder.read().batches.get(@number) == before {
+  var ending = exec.StopResult.timed_out
+  loop {
+    ending = tasks.limit_waits(interval, () => exec.wait_for_end(child))
+    if ending is not :timed_out { break }
+    if not @is_unstarted() and lock_output(@folder, @number, 0s) is not none { return }
+  }
+
+  if @is_unstarted() {
     fail error.other("batch {@number} couldn't be started, see {errors.display()}")
   }
 
@@ -54,6 +67,8 @@ pub fn Organizer.run(take self, program: Setting) {
     Log.line("olives: the command for batch {@number}: {ending}")
   }
 }
+
+fn Organizer.is_unstarted(self) -> Bool { @folder.read().batches.get(@number) == @claimed }
 
 // If the batch was started, its command has now ended, so this records what it reported.
 pub fn Output.conclude(self) {

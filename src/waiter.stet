@@ -52,7 +52,10 @@ fn Waiter.act(self, current: Board, entry: Entry) -> Duration {
     }
     :withdrawn => @folder.finish_filing()
     :batch(number) => match current.batches[number].stage {
-      :claimed => (press.take_charge(@folder, number, 0s) else return tick).run(@program)
+      :claimed => {
+        organizer = press.take_charge(@folder, number, current.batches[number], 0s) else return tick
+        organizer.run(@program, tick)
+      }
       :started => (press.lock_output(@folder, number, 0s) else return tick).conclude()
       :stuck => return tick
       :pressed(_) => @folder.finish_filing()
@@ -66,10 +69,11 @@ fn Waiter.act(self, current: Board, entry: Entry) -> Duration {
 // that no other waiter can see the batch and get there first.
 fn Waiter.organize<E>(self, claim_batch: fn(edit Board) -> Int? fails E) {
   claimed = @folder.change((edit current) => {
-    press.take_charge(@folder, try claim_batch(edit current), forever)
+    number = try claim_batch(edit current)
+    press.take_charge(@folder, number, current.batches[number], forever)
   })
 
-  if take claimed is some(organizer) { organizer.run(@program) }
+  if take claimed is some(organizer) { organizer.run(@program, tick) }
 }
 
 fn news(current: Board, entry: Entry) -> Text? {

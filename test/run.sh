@@ -90,10 +90,19 @@ kill -CONT $station
 expect_share g 0.001
 expect_share h 0.000
 
+# The command closes its output and lingers, which doesn't hold up its organizer's receipt.
+finish 6 'echo oil 150; exec > /dev/null; for _ in $(seq 1200); do [ -e rinsed ] || sleep 0.05; done
+touch exited'
+post i 1000 --within 1h
+expect_share i 150.000
+[ ! -e exited ] || fail "the receipt waited for the command to exit"
+touch rinsed
+await test -e exited
+
 # The command can't be run after all, so the miller presses by hand.
 echo 'not a program' > press
-post i 1000 --within 1h
-await grep -q 'batch 6 is stuck' i.log
-grep -q "can't run ./press" "the mill/batches/6/errors"
-"$PROGRAM" "the mill" record 6 175
-expect_share i 175.000
+post j 1000 --within 1h
+await grep -q 'batch 7 is stuck' j.log
+grep -q "can't run ./press" "the mill/batches/7/errors"
+"$PROGRAM" "the mill" record 7 175
+expect_share j 175.000
