@@ -1,7 +1,7 @@
 // These tests run the real main as several processes on a simulated machine.
 import server/scenarios {
-  CommandResult, HostProcess, check_all_or_nothing, main_host, move_clock, read_file, run_command,
-  start_command, wait, wait_for, write_file,
+  CommandResult, HostProcess, check_all_or_nothing, check_concurrent, main_host, move_clock,
+  read_file, run_command, start_command, wait, wait_for, write_file,
 }
 import json
 import sim
@@ -107,6 +107,70 @@ test "a mill is set up once" {
     expect run_command("other init --capacity 500 --full-at 501").exit_code == 2
     expect run_command("other status")
       == refusal("\"other\" isn't a mill's folder, which `init` makes")
+  })
+}
+
+test "a batch is full from the weight that's given, or from 90% rounded up" {
+  at_mill(() => {
+    (options, sizes) = each(
+      ("--capacity 500 --full-at 20", "20.000 to 500.000"),
+      ("--capacity 500 --full-at 500", "500.000 to 500.000"),
+      ("--capacity 0.011", "0.010 to 0.011"),
+      ("--capacity 0.001", "0.001 to 0.001"),
+    )
+
+    expect run_command("other init {options}") == CommandResult {}
+    expect run_command("other status").stdout.starts_with("A batch is {sizes} kg.")
+  })
+}
+
+test "setting a mill up again loses no load, even during a change" {
+  at_mill(() => {
+    post("a", 600).signal(:kill)
+    post("b", 700).signal(:kill)
+    check_concurrent("mill init --capacity 1000", "mill withdraw a", reads: ["mill status"])
+    expect run_command("mill init --capacity 1000") == CommandResult {}
+    expect run_command("mill status").stdout.contains("700.000")
+  })
+}
+
+test "a folder that's named by mistake is left as it was" {
+  at_mill(() => {
+    write_file("photos/grove.jpg", "")
+    post_there = post_line("a", 10).replace("mill", "photos")
+    expect run_command(each(post_there, "photos withdraw a", "photos record 1 5", "photos retry 1"))
+      == refusal("\"photos\" isn't a mill's folder, which `init` makes")
+    expect io.list_names("photos") == ["grove.jpg"]
+  })
+}
+
+test "a receipt that can't be read doesn't free its ticket" {
+  at_mill(() => {
+    expect receipt(post("a", 1000)) == "1: 200.000"
+    if each(true, false) {
+      write_file("mill/receipts/a.json", "\{")
+    } else {
+      main_host().edit_disk((edit disk) => disk.denied = ["mill/receipts/a.json"])
+    }
+
+    result = run_command(post_line("a", 1000))
+    expect result.exit_code == 1 and result.stderr.contains("mill/receipts/a.json")
+    expect FakePress.history() == ["a"]
+  })
+}
+
+test "a board that has been edited into an overfull or a mixed batch is refused" {
+  at_mill(() => {
+    _ = jam_the_press()
+    saved = read_file("mill/board.json") else panic("the mill has a board")
+    (front, some(back)) = saved.cut_text(`"is_organic": false`) else panic("a load has a kind")
+    write_file(
+      "mill/board.json",
+      each(saved.replace("600.000", "600.001"), front + `"is_organic": true` + back),
+    )
+
+    result = run_command("mill retry 1")
+    expect result.exit_code == 1 and result.stderr.contains("is damaged")
   })
 }
 
@@ -226,6 +290,8 @@ test "a post that can't be served leaves nothing on the board" {
     expect run_command(post_line("a", 10, "--by 1999-01-01T12:00:00+01:00"))
       == refusal("the deadline, 1999-01-01T11:00:00.000Z, has passed")
     expect run_command(post_line("a", 10).replace("press press", "press nothing"))
+      == refusal("can't run nothing: no such file or folder")
+    expect run_command("mill wait a --press nothing")
       == refusal("can't run nothing: no such file or folder")
     for line in [post_line("a", 0), post_line("../a", 10), post_line("a", 10, "")] {
       expect run_command(line).exit_code == 2
@@ -348,6 +414,31 @@ test "the miller can't overrule a command that's running, or one that has report
     wait(1m)
     expect run_command(command) == refusal("the oil of batch 1 has already been recorded")
     expect receipt(start_command("mill wait a --press press")) == "1: 200.000"
+  })
+}
+
+test "the miller isn't refused because a waiter is looking at the output" {
+  at_mill(() => {
+    (first, _) = jam_the_press()
+    look = io.open_to_write("mill/batches/1/output")
+    look.lock()
+    decision = start_command("mill record 1 150.5")
+    wait(1s)
+    look.unlock()
+    expect decision.wait_for_exit(2s) == 0 and receipt(first) == "1: 90.300"
+  })
+}
+
+test "an organizer that can't get the command started says so, and leaves the batch to another" {
+  at_mill(() => {
+    main_host().edit_disk((edit disk) => disk.denied = ["mill/batches/1/output"])
+    organizer = post("a", 1000)
+    expect organizer.exit_code() == 1 and organizer.stderr().contains("batch 1 couldn't be started")
+    expect run_command("mill status").stdout.contains("batch 1, claimed")
+
+    main_host().edit_disk((edit disk) => disk.denied = [])
+    expect receipt(start_command("mill wait a --press press")) == "1: 200.000"
+    expect FakePress.history() == ["a"]
   })
 }
 
