@@ -27,17 +27,20 @@ pub type Board {
   pub readonly last_batch: Size = 0,
 }
   claim every ticket, entry in @entries { entry.load.ticket == ticket }
-  claim every number, _ in @batches { number <= @last_batch }
+  claim every number, _ in @batches { 1 <= number <= @last_batch }
+
+  // Any load can be pressed, if only by itself.
+  claim every _, entry in @entries { entry.load.weight <= @sizes.capacity }
 
   // A batch holds one kind of fruit.
   claim every _, entry in @entries {
     if entry.place is :batch(number) { @batches.get(number)?.kind == entry.load.kind }
   }
 
-  // No batch is over capacity.
+  // No batch is empty or over capacity.
   // allow(slow-guard): the board only keeps unsettled batches, and there are few of those.
   claim every number, _ in @batches {
-    @entries.map((_, entry) => entry.grams_in(number)).sum() <= @sizes.capacity.units
+    0 < @entries.map((_, entry) => entry.grams_in(number)).sum() <= @sizes.capacity.units
   }
 
   claim every method except [drop_settled] { keeps_places(old self, self) }
@@ -105,6 +108,8 @@ pub fn Board.new(sizes: Sizes) -> Board { Board { sizes } }
 
 // Returns a batch's loads, in the order that they were posted.
 pub fn Board.loads_in(self, number: Int) -> List<Load> {
+  claim result.sum(load => load.weight.units) == @grams_in(number)
+
   // What goes to the press never overflows it, and never has organic fruit with other fruit.
   claim result.sum(load => load.weight.units) <= @sizes.capacity.units
   claim every a in result {
@@ -290,12 +295,18 @@ fn Board.partners_of(self, load: Load) -> List<Load> {
 
 // Makes a batch of each of these loads, in turn, that's waiting, is of this kind and still fits.
 fn Board.claim_batch(edit self, kind: Kind, tickets: [Ticket]) -> Int {
+  proved require tickets.size > 0
+  proved require @entries.get(tickets[0]) is some(first)
+    and first.place is :waiting
+    and first.load.kind == kind
+
   @last_batch += 1
   number = @last_batch
   @batches[number] = Batch { kind, stage: :claimed }
 
   var grams = 0
-  for ticket in tickets {
+  for at, ticket in tickets {
+    invariant if at == 0 { identical(@entries, old @entries) } else { grams > 0 }
     invariant @grams_in(number) == grams <= @sizes.capacity.units
     invariant every earlier, _ in old @batches {
       @grams_in(earlier) == (old self).grams_in(earlier)

@@ -159,14 +159,19 @@ test "a receipt that can't be read doesn't free its ticket" {
   })
 }
 
-test "a board that has been edited into an overfull or a mixed batch is refused" {
+test "a board that has been edited into an overfull batch, a mixed one or too heavy a load is refused" {
   at_mill(() => {
     _ = jam_the_press()
+    _ = post("c", 700)
     saved = read_file("mill/board.json") else panic("the mill has a board")
     (front, some(back)) = saved.cut_text(`"is_organic": false`) else panic("a load has a kind")
     write_file(
       "mill/board.json",
-      each(saved.replace("600.000", "600.001"), front + `"is_organic": true` + back),
+      each(
+        saved.replace("600.000", "600.001"),
+        front + `"is_organic": true` + back,
+        saved.replace("700.000", "1000.001"),
+      ),
     )
 
     result = run_command("mill retry 1")
