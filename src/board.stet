@@ -46,6 +46,19 @@ pub type Board {
   claim every method except [drop_settled] { keeps_places(old self, self) }
   claim every method except [drop_settled, retry] { keeps_progress(old self, self) }
 
+  // No load is withdrawn, and no oil is recorded, as a side effect of something else.
+  claim every method except [withdraw] {
+    every ticket, entry in @entries {
+      if entry.place is :withdrawn { (old @entries).get(ticket) == entry }
+    }
+  }
+
+  claim every method except [conclude, record] {
+    every number, batch in @batches {
+      if batch.stage is :pressed(_) { (old @batches).get(number) == batch }
+    }
+  }
+
 pub Board is Json { is_saved = true }
 
 // No load is lost or altered, only one that's waiting can move, and none joins an earlier batch.
@@ -67,6 +80,12 @@ spec fn keeps_progress(was: Board, now: Board) -> Bool {
   was.last_batch <= now.last_batch and every number, batch in was.batches {
     now.batches.get(number) is some(later)
       and (if later.stage is :claimed or batch.stage is :pressed(_) { later.stage == batch.stage })
+  }
+}
+
+spec fn keeps_other_batches(was: Board, now: Board, number: Int) -> Bool {
+  identical(now.entries, was.entries) and every other: Int {
+    other == number or now.batches.get(other) == was.batches.get(other)
   }
 }
 
@@ -171,6 +190,9 @@ pub fn Board.claim_if_due(edit self, ticket: Ticket, now: Moment) -> Int? {
 pub fn Board.withdraw(edit self, ticket: Ticket) {
   claim succeeds == old (@entries.get(ticket)?.place is some(:waiting | :withdrawn))
   claim if succeeds { @entries.get(ticket)?.place == :withdrawn }
+  claim every other: Ticket {
+    other == ticket or @entries.get(other) == (old @entries).get(other)
+  }
 
   edit entry = @entries.get(ticket) else fail Refusal.unknown_ticket(ticket)
   if entry.place is :batch(number) { fail Refusal.already_claimed(ticket, batch: number) }
@@ -192,9 +214,10 @@ fn Board.open_stage(self, number: Int) -> Stage {
 
 // Notes that a batch's command is about to run.
 pub fn Board.start(edit self, number: Int) {
-  claim if succeeds {
-    (old @batches).get(number)?.stage == :claimed and @batches.get(number)?.stage == :started
-  }
+  claim succeeds == old (@batches.get(number)?.stage == :claimed)
+  claim if succeeds { @batches.get(number)?.stage == :started }
+  claim if succeeds { @batches[number].starts == (old @batches)[number].starts + 1 }
+  claim keeps_other_batches(old self, self, number)
 
   if @open_stage(number) is not :claimed { fail Refusal.already_started(batch: number) }
   @batches[number].stage = :started
@@ -203,6 +226,16 @@ pub fn Board.start(edit self, number: Int) {
 
 // Notes that a started batch's command has ended, with the oil that it reported, if any.
 pub fn Board.conclude(edit self, number: Int, reported: Litres?) {
+  claim keeps_other_batches(old self, self, number)
+  claim if old (@batches.get(number)?.stage == :started) {
+    match reported {
+      some(oil) => @batches.get(number)?.stage == :pressed(oil)
+      none => @batches.get(number)?.stage == :stuck
+    }
+  } else {
+    @batches.get(number) == (old @batches).get(number)
+  }
+
   if edit @batches.get(number) is some(batch) and batch.stage is :started {
     batch.stage = if reported is some(oil) { :pressed(oil) } else { :stuck }
   }
@@ -210,7 +243,9 @@ pub fn Board.conclude(edit self, number: Int, reported: Litres?) {
 
 // Records the miller's own figure for a batch whose command isn't running.
 pub fn Board.record(edit self, number: Int, oil: Litres) {
+  claim succeeds == old (@batches.get(number)?.stage is some(:claimed | :started | :stuck))
   claim if succeeds { @batches.get(number)?.stage == :pressed(oil) }
+  claim keeps_other_batches(old self, self, number)
 
   _ = @open_stage(number)
   @batches[number].stage = :pressed(oil)
@@ -218,6 +253,8 @@ pub fn Board.record(edit self, number: Int, oil: Litres) {
 
 // Lets a stuck batch's command be started again, for the same loads.
 pub fn Board.retry(edit self, number: Int) {
+  claim succeeds == old (@batches.get(number)?.stage is some(:claimed | :stuck))
+  claim if succeeds { @batches.get(number)?.stage == :claimed }
   claim @last_batch == old @last_batch
   claim every other, batch in old @batches {
     @batches.get(other) == batch or (other == number and batch.stage is :stuck)

@@ -81,6 +81,16 @@ test "a batch starts once, and its first conclusion stands" {
   expect board.open_stage(1) == :stuck and board.outcomes().is_empty()
 }
 
+test "the miller can't retry a started batch, or change oil that's still on the board" {
+  var board = board_with([load("a", 600)])
+  expect board.post(load("b", 400), hour(0)) == 1
+  board.start(1)
+  expect board.retry(1) fails :already_started(batch: 1)
+  board.conclude(1, 180)
+  expect board.retry(1) fails :already_recorded(batch: 1)
+  expect board.record(1, 99) fails :already_recorded(batch: 1)
+}
+
 test "settled loads leave the board with their outcomes, and the others stay" {
   var board = board_with([load("a", 600), load("b", 700), load("c", 800)])
   board.withdraw("c")
