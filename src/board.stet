@@ -89,6 +89,14 @@ spec fn keeps_other_batches(was: Board, now: Board, number: Int) -> Bool {
   }
 }
 
+// Whether `other` is another waiting load, which could be in a batch with this one.
+spec fn Board.could_join(self, load: Load, other: Entry) -> Bool {
+  other.place is :waiting
+    and other.load.ticket != load.ticket
+    and other.load.kind == load.kind
+    and other.load.weight.units + load.weight.units <= @sizes.capacity.units
+}
+
 fn Entry.grams_in(self, number: Int) -> Int {
   if @place == :batch(number) { @load.weight.units } else { 0 }
 }
@@ -153,6 +161,10 @@ pub fn Board.post(edit self, load: Load, now: Moment) -> Int? {
   claim fails
     == old (@entries.has(load.ticket) or load.weight > @sizes.capacity or load.deadline < now)
   claim if succeeds { @entries.get(load.ticket)?.load == load }
+  claim if succeeds {
+    @entries.get(load.ticket)?.place
+      == if result is some(number) { :batch(number) } else { :waiting }
+  }
 
   if @entries.has(load.ticket) { fail Refusal.ticket_taken(load.ticket) }
   if load.weight > @sizes.capacity { fail Refusal.too_heavy(@sizes.capacity) }
@@ -166,12 +178,20 @@ pub fn Board.post(edit self, load: Load, now: Moment) -> Int? {
   }
 
   chosen = try filling.choose(partners.map(partner => partner.weight.units), goal)
-  @claim_batch(load.kind, [load.ticket] + chosen.map(position => partners[position].ticket))
+  @claim_batch(load, chosen.map(position => partners[position]))
 }
 
 // Returns when a waiting load has to be claimed, full batch or not. That's the first deadline among
 // it and the loads that it could share a batch with, whose own stations may be down.
 pub fn Board.due_at(self, load: Load) -> Moment {
+  claim result <= load.deadline
+  claim every _, other in @entries {
+    if @could_join(load, other) { result <= other.load.deadline }
+  }
+
+  claim result == load.deadline
+    or any _, other in @entries { @could_join(load, other) and result == other.load.deadline }
+
   if @partners_of(load).first() is some(first) {
     min(first.deadline, load.deadline)
   } else {
@@ -182,9 +202,34 @@ pub fn Board.due_at(self, load: Load) -> Moment {
 // If this load is waiting and due, claims a batch of it and whatever else fits, and returns the
 // batch's number.
 pub fn Board.claim_if_due(edit self, ticket: Ticket, now: Moment) -> Int? {
+  claim (result is not none)
+    == old (@entries.get(ticket) is some(own)
+      and own.place is :waiting
+      and @due_at(own.load) <= now)
+  claim if result is none { identical(self, old self) }
+  claim if result is some(number) {
+    @entries.get(ticket)?.place == :batch(number) and @batches.get(number)?.stage == :claimed
+  }
+
+  // No load is left waiting after its deadline by its own station.
+  claim if @entries.get(ticket) is some(own) and own.place is :waiting { now < own.load.deadline }
+
+  // No batch goes to the press early, or with room for a load that's left waiting.
+  claim if result is some(number) {
+    any _, entry in @entries { entry.place == :batch(number) and entry.load.deadline <= now }
+  }
+
+  claim if result is some(number) {
+    every _, entry in @entries {
+      if entry.place is :waiting and entry.load.kind == @batches[number].kind {
+        @grams_in(number) + entry.load.weight.units > @sizes.capacity.units
+      }
+    }
+  }
+
   Entry { load, place } = copy try @entries.get(ticket)
   if place is not :waiting or now < @due_at(load) { return none }
-  @claim_batch(load.kind, [ticket] + @partners_of(load).map(partner => partner.ticket))
+  @claim_batch(load, @partners_of(load))
 }
 
 pub fn Board.withdraw(edit self, ticket: Ticket) {
@@ -318,6 +363,13 @@ pub fn Board.drop_settled(edit self) {
 
 // Returns the waiting loads that could each share a batch with this one, the most urgent first.
 fn Board.partners_of(self, load: Load) -> List<Load> {
+  claim every other in result { @has_partner(load, other) }
+  claim every _, entry in @entries {
+    if @could_join(load, entry) { result.has(entry.load) }
+  }
+
+  claim every other in result { result[0].deadline <= other.deadline }
+
   room = @sizes.capacity.units - load.weight.units
   @entries.values()
     .filter(entry => entry.place is :waiting)
@@ -330,32 +382,57 @@ fn Board.partners_of(self, load: Load) -> List<Load> {
     .sorted_by(other => other.deadline)
 }
 
-// Makes a batch of each of these loads, in turn, that's waiting, is of this kind and still fits.
-fn Board.claim_batch(edit self, kind: Kind, tickets: [Ticket]) -> Int {
-  proved require tickets.size > 0
-  proved require @entries.get(tickets[0]) is some(first)
-    and first.place is :waiting
-    and first.load.kind == kind
+// Makes a batch of `own`, and of each of its partners, in turn, that still fits.
+fn Board.claim_batch(edit self, own: Load, partners: [Load]) -> Int {
+  proved require @entries.get(own.ticket) == Entry { load: own, place: :waiting }
+  proved require every partner in partners { @has_partner(own, partner) }
+  claim @batches.get(result) == Batch { kind: own.kind, stage: :claimed }
+  claim @entries.get(own.ticket)?.place == :batch(result)
+  claim partners.is_empty() or @entries.get(partners[0].ticket)?.place == :batch(result)
+  claim every partner in partners { @is_in_or_too_heavy(partner, result) }
 
   @last_batch += 1
   number = @last_batch
-  @batches[number] = Batch { kind, stage: :claimed }
+  @batches[number] = Batch { kind: own.kind, stage: :claimed }
+  @entries[own.ticket].place = :batch(number)
 
-  var grams = 0
-  for at, ticket in tickets {
-    invariant if at == 0 { identical(@entries, old @entries) } else { grams > 0 }
-    invariant @grams_in(number) == grams <= @sizes.capacity.units
+  var grams = own.weight.units
+  for at, partner in partners {
+    invariant @grams_in(number) == grams and 0 < grams <= @sizes.capacity.units
     invariant every earlier, _ in old @batches {
       @grams_in(earlier) == (old self).grams_in(earlier)
     }
 
-    edit entry = @entries.get(ticket) else panic("the tickets are from this board")
-    fits = grams + entry.load.weight.units <= @sizes.capacity.units
-    if fits and entry.place is :waiting and entry.load.kind == kind {
+    invariant @entries.get(own.ticket)?.place == :batch(number)
+    invariant if at == 0 {
+      grams == own.weight.units
+    } else {
+      @entries.get(partners[0].ticket)?.place == :batch(number)
+    }
+
+    invariant every each in partners {
+      @entries.get(each.ticket) is some(entry)
+        and entry.load == each
+        and (entry.place is :waiting or entry.place == :batch(number))
+    }
+
+    invariant every each in partners[..at] { @is_in_or_too_heavy(each, number) }
+
+    edit entry = @entries.get(partner.ticket) else panic("the partners are from this board")
+    if entry.place is :waiting and grams + partner.weight.units <= @sizes.capacity.units {
       entry.place = :batch(number)
-      grams += entry.load.weight.units
+      grams += partner.weight.units
     }
   }
 
   number
+}
+
+spec fn Board.has_partner(self, own: Load, partner: Load) -> Bool {
+  @entries.get(partner.ticket) is some(entry) and entry.load == partner and @could_join(own, entry)
+}
+
+spec fn Board.is_in_or_too_heavy(self, load: Load, number: Int) -> Bool {
+  @entries.get(load.ticket)?.place == :batch(number)
+    or @grams_in(number) + load.weight.units > @sizes.capacity.units
 }
