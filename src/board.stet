@@ -152,6 +152,10 @@ pub fn Board.loads_in(self, number: Int) -> List<Load> {
     if entry.place == :batch(number) { result.has(entry.load) }
   }
 
+  claim every ticket, entry in @entries {
+    result.count(load => load.ticket == ticket) == if entry.place == :batch(number) { 1 } else { 0 }
+  }
+
   @entries.values().filter(entry => entry.place == :batch(number)).map(entry => entry.load)
 }
 
@@ -310,6 +314,11 @@ pub fn Board.retry(edit self, number: Int) {
 }
 
 pub fn Board.is_settled(self, entry: Entry) -> Bool {
+  claim result
+    == (entry.place is :withdrawn or any number, batch in @batches {
+      entry.place == :batch(number) and batch.stage is :pressed(_)
+    })
+
   match entry.place {
     :waiting => false
     :withdrawn => true
@@ -319,19 +328,86 @@ pub fn Board.is_settled(self, entry: Entry) -> Bool {
 
 // Returns what became of each settled load.
 pub fn Board.outcomes(self) -> List<Outcome> {
+  claim every outcome in result { @bears_out(outcome) }
+
+  // A settled load has exactly one, and any other has none.
+  claim every ticket, entry in @entries { count_for(result, ticket) == Int(@is_settled(entry)) }
+
+  // A batch's shares add up exactly to the oil that was recorded for it.
+  claim every number, batch in @batches {
+    if batch.stage is :pressed(oil) { shared_out(result, number) == oil.units }
+  }
+
   var outcomes = List<Outcome>()
   for _, entry in @entries {
+    invariant every outcome in outcomes { outcome is :withdrawn(_) and @bears_out(outcome) }
+    invariant every ticket, each in @entries {
+      count_for(outcomes, ticket) == Int(each.place is :withdrawn and not _rest.has(ticket))
+    }
+
     if entry.place is :withdrawn { outcomes.push(:withdrawn(entry.load)) }
   }
 
   for number, batch in @batches {
-    :pressed(oil) = batch.stage else continue
-    for receipt in receipts.share_out(number, @loads_in(number), oil) {
-      outcomes.push(:pressed(receipt))
+    invariant every outcome in outcomes { @bears_out(outcome) }
+    invariant every ticket, each in @entries {
+      count_for(outcomes, ticket)
+        == Int(@is_settled(each) and not (each.place is :batch(other) and _rest.has(other)))
     }
+
+    invariant every other, each in @batches {
+      shared_out(outcomes, other)
+        == if each.stage is :pressed(oil) and not _rest.has(other) { oil.units } else { 0 }
+    }
+
+    if batch.stage is :pressed(oil) { outcomes.append(@receipts_for(number, oil)) }
   }
 
   outcomes
+}
+
+fn Board.receipts_for(self, number: Int, oil: Litres) -> List<Outcome> {
+  proved require @batches.get(number)?.stage == :pressed(oil)
+  claim every outcome in result { @bears_out(outcome) }
+  claim every ticket, entry in @entries {
+    count_for(result, ticket) == Int(entry.place == :batch(number))
+  }
+
+  claim every other: Int {
+    shared_out(result, other) == if other == number { oil.units } else { 0 }
+  }
+
+  pressed = @loads_in(number)
+  shares = receipts.share_out(number, pressed, oil)
+  prove identical(shares.map(receipt => receipt.load), pressed)
+  shares.map(receipt => Outcome.pressed(receipt))
+}
+
+// All that an outcome says is so on the board: the load, its batch, and that batch's weight and
+// oil.
+spec fn Board.bears_out(self, outcome: Outcome) -> Bool {
+  match outcome {
+    :withdrawn(load) => @entries.get(load.ticket) == Entry { load, place: :withdrawn }
+    :pressed(receipt) => @entries.get(receipt.load.ticket)
+        == Entry { load: receipt.load, place: :batch(receipt.batch) }
+      and @batches.get(receipt.batch)?.stage == :pressed(receipt.batch_oil)
+      and receipt.batch_weight.units == @grams_in(receipt.batch)
+      and receipt.is_fair()
+  }
+}
+
+spec fn count_for(outcomes: [Outcome], ticket: Ticket) -> Int {
+  outcomes.count(outcome => match outcome {
+    :pressed(receipt) => receipt.load.ticket == ticket
+    :withdrawn(load) => load.ticket == ticket
+  })
+}
+
+spec fn shared_out(outcomes: [Outcome], number: Int) -> Int {
+  outcomes.sum(outcome => match outcome {
+    :pressed(receipt) if receipt.batch == number => receipt.share.units
+    else => 0
+  })
 }
 
 // Forgets the settled loads and their batches, so that the board stays small. Save their outcomes

@@ -21,6 +21,12 @@ pub fn Outcome.load(self) -> Load {
   }
 }
 
+// The share is less than a millilitre from the load's exact part of the oil.
+pub spec fn Receipt.is_fair(self) -> Bool {
+  grams = @batch_weight.units
+  -grams < @share.units * grams - @batch_oil.units * @load.weight.units < grams
+}
+
 // Returns a receipt for each load. Shares are rounded down to the millilitre, and the millilitres
 // that are left go to the loads that lost the most by that, or to the earlier of two.
 pub fn share_out(batch: Int, pressed: [Load], oil: Litres) -> List<Receipt> {
@@ -33,11 +39,8 @@ pub fn share_out(batch: Int, pressed: [Load], oil: Litres) -> List<Receipt> {
   // No oil is lost or made up.
   claim result.sum(receipt => receipt.share.units) == oil.units
 
-  // Each share is less than a millilitre from its load's exact part of the oil.
   spec grams = pressed.sum(load => load.weight.units)
-  claim every receipt in result {
-    -grams < receipt.share.units * grams - oil.units * receipt.load.weight.units < grams
-  }
+  claim every receipt in result { receipt.batch_weight.units == grams and receipt.is_fair() }
 
   batch_weight = Thousandths.units(pressed.sum(load => load.weight.units))
   shares = Thousandths(oil).split_by_weights(pressed.map(load => load.weight.units))
