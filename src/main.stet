@@ -6,7 +6,7 @@ import io
 import system
 import unicode
 import zone
-import ./board { Sizes }
+import ./board { Board, Sizes }
 import ./loads { Kilograms, Kind, Litres, Load, Name, Thousandths, Ticket }
 import ./mill { Mill }
 import ./miller
@@ -61,6 +61,10 @@ Post is cli.Cli {
 const exit_withdrawn: u8 = 3
 const exit_not_run: u8 = 127  // A shell uses the same code.
 
+// These two could lose loads, so each is called from one place.
+claim never uses Board.new except [Mill.create]
+claim never uses Board.drop_settled except [Mill.file_outcomes]
+
 fn Init.sizes(self) -> Sizes {
   nine_tenths = Thousandths.units((@capacity.units * 9).ceil_div(10))
   Sizes { capacity: @capacity, full_at: @full_at else nine_tenths }
@@ -87,6 +91,15 @@ fn print_outcome(station: Waiter) -> u8 {
 }
 
 fn run(folder: Mill, action: Action) -> u8 {
+  // Only the miller has a batch pressed again or gives its oil, and only a grower takes a load
+  // back.
+  claim before Board.retry(_, number) { action is :retry(asked) and asked == number }
+  claim before Board.record(_, number, oil) {
+    action is :record(asked, litres) and asked == number and litres == oil
+  }
+
+  claim before Board.withdraw(_, ticket) { action is :withdraw(asked) and asked == ticket }
+
   match action {
     :init(options) => folder.create(options.sizes())
     :post(ticket, options) => {

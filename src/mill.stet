@@ -104,9 +104,14 @@ fn wait_for_save(edit watch: file_watch.TreeWatch) {
 
 // If this is interrupted, the loads are still on the board, and the next change files them again.
 fn Mill.file_outcomes(self, edit current: Board) {
+  // No load leaves the board before its outcome has been saved.
+  claim before Board.drop_settled(board) {
+    every outcome in board.outcomes() { Mill.save_outcome(_, outcome) returned _ }
+  }
+
   outcomes = current.outcomes()
   if outcomes.is_empty() { return }
-  for outcome in outcomes { write_saved(@outcome_file(outcome.load().ticket), outcome) }
+  for outcome in outcomes { @save_outcome(outcome) }
   current.drop_settled()
   @save(current)
 }
@@ -116,6 +121,12 @@ fn Mill.lock(self) -> io.File {
   file = io.open_to_write("{@top}/lock", durable: false)
   file.lock()
   file
+}
+
+fn Mill.save_outcome(self, outcome: Outcome) {
+  claim if succeeds { io.save(durable: true) returned _ }
+
+  write_saved(@outcome_file(outcome.load().ticket), outcome)
 }
 
 fn Mill.save(self, current: Board) { write_saved(@board_file(), current) }

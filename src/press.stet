@@ -12,7 +12,7 @@ import exec
 import io
 import system
 import tasks
-import ./board { Batch }
+import ./board { Batch, Board }
 import ./loads { Kind, Load, Thousandths }
 import ./mill { Mill }
 import ./report
@@ -72,6 +72,11 @@ fn Organizer.is_unstarted(self) -> Bool { @folder.read().batches.get(@number) ==
 
 // If the batch was started, its command has now ended, so this records what it reported.
 pub fn Output.conclude(self) {
+  claim before Board.conclude(_, number, reported) {
+    number == @number
+      and any io.File.read_all(_, _) returned printed { reported == report.oil_in(printed) }
+  }
+
   oil = report.oil_in(@file.read_all())
   @folder.change((edit current) => current.conclude(@number, oil))
 }
@@ -98,6 +103,10 @@ pub fn launch(folder: Mill, number: Int, program: Setting) -> system.FsError {
 
 // Gets a claimed batch's files ready, and returns its locked output and its command's variables.
 pub fn mark_started(folder: Mill, number: Int) -> (Output, List<exec.EnvVar>) {
+  claim if succeeds {
+    Board.start(_, number) returned _ and Mill.change never failed
+  }
+
   output = lock_output(folder, number, forever) else panic("that wait has no end")
   settings = folder.change((edit current) => {
     current.start(number)
