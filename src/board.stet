@@ -170,6 +170,17 @@ pub fn Board.post(edit self, load: Load, now: Moment) -> Int? {
       == if result is some(number) { :batch(number) } else { :waiting }
   }
 
+  // A batch that it claims is full. If it claims none, no choice of waiting loads would fill one
+  // with this load.
+  claim if succeeds and result is some(number) { @grams_in(number) >= @sizes.full_at.units }
+  claim if succeeds and result is none {
+    every picked: Set<Ticket> {
+      not @sizes.full_at.units
+        <= load.weight.units + @grams_picked(load, picked)
+        <= @sizes.capacity.units
+    }
+  }
+
   if @entries.has(load.ticket) { fail Refusal.ticket_taken(load.ticket) }
   if load.weight > @sizes.capacity { fail Refusal.too_heavy(@sizes.capacity) }
   if load.deadline < now { fail Refusal.deadline_passed(load.deadline) }
@@ -181,8 +192,39 @@ pub fn Board.post(edit self, load: Load, now: Moment) -> Int? {
     high: @sizes.capacity.units - load.weight.units,
   }
 
-  chosen = try filling.choose(partners.map(partner => partner.weight.units), goal)
-  @claim_batch(load, chosen.map(position => partners[position]))
+  weights = partners.map(partner => partner.weight.units)
+  prove every picked: Set<Ticket> {
+    if goal.low <= @grams_picked(load, picked) <= goal.high { filling.can_reach(weights, 0, goal) }
+  } by {
+    any_pick_is_tried(partners, picked, 0, goal)
+  }
+
+  chosen = try filling.choose(weights, goal)
+  joining = chosen.map(position => partners[position])
+  prove joining.sum(partner => partner.weight.units) == filling.total_of(chosen, weights)
+  @claim_batch(load, joining)
+}
+
+// The weight of those picked loads that could join this one.
+spec fn Board.grams_picked(self, load: Load, picked: Set<Ticket>) -> Int {
+  @entries.values()
+    .sum(other => if @could_join(load, other) { grams_if_picked(other.load, picked) } else { 0 })
+}
+
+spec fn grams_if_picked(load: Load, picked: Set<Ticket>) -> Int {
+  if picked.has(load.ticket) { load.weight.units } else { 0 }
+}
+
+proof fn any_pick_is_tried(partners: [Load], picked: Set<Ticket>, total: Int, goal: filling.Span) {
+  claim if goal.low <= total + partners.sum(each => grams_if_picked(each, picked)) <= goal.high {
+    filling.can_reach(partners.map(each => each.weight.units), total, goal)
+  }
+
+  if partners.size > 0 {
+    any_pick_is_tried(partners[1..], picked, total + grams_if_picked(partners[0], picked), goal)
+    prove partners.map(each => each.weight.units)[1..]
+      == partners[1..].map(each => each.weight.units)
+  }
 }
 
 // Returns when a waiting load has to be claimed, full batch or not. That's the first deadline among
@@ -445,23 +487,39 @@ fn Board.partners_of(self, load: Load) -> List<Load> {
   }
 
   claim every other in result { result[0].deadline <= other.deadline }
+  claim has_no_repeats(result)
+  claim every picked: Set<Ticket> {
+    result.sum(other => grams_if_picked(other, picked)) == @grams_picked(load, picked)
+  }
 
   room = @sizes.capacity.units - load.weight.units
-  @entries.values()
-    .filter(entry => entry.place is :waiting)
-    .map(entry => entry.load)
+  partners = @entries.values()
     .filter(
-      other => other.ticket != load.ticket
-        and other.kind == load.kind
-        and other.weight.units <= room
+      other => other.place is :waiting
+        and other.load.ticket != load.ticket
+        and other.load.kind == load.kind
+        and other.load.weight.units <= room
     )
-    .sorted_by(other => other.deadline)
+    .map(other => other.load)
+  spec as_posted = partners
+  by_deadline = partners.sorted_by(other => other.deadline)
+  prove every picked: Set<Ticket> {
+    by_deadline.sum(other => grams_if_picked(other, picked)) == @grams_picked(load, picked)
+  } by {
+    prove as_posted.sum(other => grams_if_picked(other, picked)) == @grams_picked(load, picked)
+    permutation_sum(by_deadline, as_posted, other => grams_if_picked(other, picked))
+  }
+
+  by_deadline
 }
 
 // Makes a batch of `own`, and of each of its partners, in turn, that still fits.
 fn Board.claim_batch(edit self, own: Load, partners: [Load]) -> Int {
   proved require @entries.get(own.ticket) == Entry { load: own, place: :waiting }
   proved require every partner in partners { @has_partner(own, partner) }
+  proved require has_no_repeats(partners)
+  spec offered = own.weight.units + partners.sum(partner => partner.weight.units)
+  claim if offered <= @sizes.capacity.units { @grams_in(result) == offered }
   claim @batches.get(result) == Batch { kind: own.kind, stage: :claimed }
   claim @entries.get(own.ticket)?.place == :batch(result)
   claim partners.is_empty() or @entries.get(partners[0].ticket)?.place == :batch(result)
@@ -492,6 +550,11 @@ fn Board.claim_batch(edit self, own: Load, partners: [Load]) -> Int {
         and (entry.place is :waiting or entry.place == :batch(number))
     }
 
+    invariant every i in at..partners.size { @entries.get(partners[i].ticket)?.place == :waiting }
+    invariant if offered <= @sizes.capacity.units {
+      grams + partners[at..].sum(each => each.weight.units) == offered
+    }
+
     invariant every each in partners[..at] { @is_in_or_too_heavy(each, number) }
 
     edit entry = @entries.get(partner.ticket) else panic("the partners are from this board")
@@ -511,4 +574,10 @@ spec fn Board.has_partner(self, own: Load, partner: Load) -> Bool {
 spec fn Board.is_in_or_too_heavy(self, load: Load, number: Int) -> Bool {
   @entries.get(load.ticket)?.place == :batch(number)
     or @grams_in(number) + load.weight.units > @sizes.capacity.units
+}
+
+spec fn has_no_repeats(some_loads: [Load]) -> Bool {
+  every i, load in some_loads {
+    every j in 0..i { some_loads[j].ticket != load.ticket }
+  }
 }
