@@ -275,7 +275,21 @@ pub fn Board.claim_if_due(edit self, ticket: Ticket, now: Moment) -> Int? {
 
   Entry { load, place } = copy try @entries.get(ticket)
   if place is not :waiting or now < @due_at(load) { return none }
-  @claim_batch(load, @partners_of(load))
+  partners = @partners_of(load)
+  number = @claim_batch(load, partners)
+
+  // A load that's left is a partner that didn't fit, or is too heavy even with this one alone.
+  prove every other, entry in @entries {
+    if entry.place is :waiting and entry.load.kind == load.kind {
+      @is_in_or_too_heavy(entry.load, number)
+    }
+  } by {
+    prove (old @entries).get(other) == entry
+    prove partners.has(entry.load)
+      or load.weight.units + entry.load.weight.units > @sizes.capacity.units
+  }
+
+  number
 }
 
 pub fn Board.withdraw(edit self, ticket: Ticket) {
@@ -519,6 +533,7 @@ fn Board.claim_batch(edit self, own: Load, partners: [Load]) -> Int {
   proved require every partner in partners { @has_partner(own, partner) }
   proved require has_no_repeats(partners)
   spec offered = own.weight.units + partners.sum(partner => partner.weight.units)
+  claim @grams_in(result) >= own.weight.units
   claim if offered <= @sizes.capacity.units { @grams_in(result) == offered }
   claim @batches.get(result) == Batch { kind: own.kind, stage: :claimed }
   claim @entries.get(own.ticket)?.place == :batch(result)
@@ -532,7 +547,7 @@ fn Board.claim_batch(edit self, own: Load, partners: [Load]) -> Int {
 
   var grams = own.weight.units
   for at, partner in partners {
-    invariant @grams_in(number) == grams and 0 < grams <= @sizes.capacity.units
+    invariant @grams_in(number) == grams and own.weight.units <= grams <= @sizes.capacity.units
     invariant every earlier, _ in old @batches {
       @grams_in(earlier) == (old self).grams_in(earlier)
     }
