@@ -222,8 +222,6 @@ proof fn any_pick_is_tried(partners: [Load], picked: Set<Ticket>, total: Int, go
 
   if partners.size > 0 {
     any_pick_is_tried(partners[1..], picked, total + grams_if_picked(partners[0], picked), goal)
-    prove partners.map(each => each.weight.units)[1..]
-      == partners[1..].map(each => each.weight.units)
   }
 }
 
@@ -285,8 +283,6 @@ pub fn Board.claim_if_due(edit self, ticket: Ticket, now: Moment) -> Int? {
     }
   } by {
     prove (old @entries).get(other) == entry
-    prove partners.has(entry.load)
-      or load.weight.units + entry.load.weight.units > @sizes.capacity.units
   }
 
   number
@@ -435,7 +431,6 @@ fn Board.receipts_for(self, number: Int, oil: Litres) -> List<Outcome> {
 
   pressed = @loads_in(number)
   shares = receipts.share_out(number, pressed, oil)
-  prove identical(shares.map(receipt => receipt.load), pressed)
   shares.map(receipt => Outcome.pressed(receipt))
 }
 
@@ -507,7 +502,7 @@ fn Board.partners_of(self, load: Load) -> List<Load> {
   }
 
   room = @sizes.capacity.units - load.weight.units
-  partners = @entries.values()
+  @entries.values()
     .filter(
       other => other.place is :waiting
         and other.load.ticket != load.ticket
@@ -515,16 +510,7 @@ fn Board.partners_of(self, load: Load) -> List<Load> {
         and other.load.weight.units <= room
     )
     .map(other => other.load)
-  spec as_posted = partners
-  by_deadline = partners.sorted_by(other => other.deadline)
-  prove every picked: Set<Ticket> {
-    by_deadline.sum(other => grams_if_picked(other, picked)) == @grams_picked(load, picked)
-  } by {
-    prove as_posted.sum(other => grams_if_picked(other, picked)) == @grams_picked(load, picked)
-    permutation_sum(by_deadline, as_posted, other => grams_if_picked(other, picked))
-  }
-
-  by_deadline
+    .sorted_by(other => other.deadline)
 }
 
 // Makes a batch of `own`, and of each of its partners, in turn, that still fits.

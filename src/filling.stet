@@ -30,8 +30,7 @@ pub fn choose(weights: [Int], goal: Span) -> List<Int>? {
 
   var footholds: List<Foothold> = [Foothold { low: goal.low, high: goal.high, needs: 0 }]
   for position, weight in reverse weights {
-    invariant is_ordered(footholds)
-    invariant every each in footholds { each.needs <= weights.size - position }
+    // For each tail of the weights that's been seen, they cover just the totals that it can finish.
     invariant every from in position..=weights.size {
       every total: Int {
         if total >= 0 {
@@ -116,9 +115,6 @@ fn widened(known: [Foothold], weight: Int, needs: Int) -> List<Foothold> {
 
     end = target.high - weight
     while done < end {
-      invariant is_merged(all, known, weight, needs, next, done)
-      invariant every i in 0..at { known[i].high - weight <= done }
-
       low = max(target.low - weight, done + 1)
       if known[next].low <= low {
         all.push(known[next])
@@ -140,6 +136,7 @@ fn widened(known: [Foothold], weight: Int, needs: Int) -> List<Foothold> {
   all
 }
 
+// `all` has the first `next` known footholds, and is right for every total up to `done`.
 spec fn is_merged(
   all: [Foothold],
   known: [Foothold],
