@@ -59,6 +59,9 @@ pub type Board {
     }
   }
 
+  // A batch only comes from a post or a deadline.
+  claim every method except [post, claim_if_due, claim_batch] { @last_batch == old @last_batch }
+
 pub Board is Json { is_saved = true }
 
 // No load is lost or altered, only one that's waiting can move, and none joins an earlier batch.
@@ -170,6 +173,12 @@ pub fn Board.post(edit self, load: Load, now: Moment) -> Int? {
       == if result is some(number) { :batch(number) } else { :waiting }
   }
 
+  claim if succeeds and result is some(number) {
+    number == @last_batch == old @last_batch + 1
+  } else {
+    @last_batch == old @last_batch
+  }
+
   // A batch that it claims is full. If it claims none, no choice of waiting loads would fill one
   // with this load.
   claim if succeeds and result is some(number) { @grams_in(number) >= @sizes.full_at.units }
@@ -250,7 +259,12 @@ pub fn Board.claim_if_due(edit self, ticket: Ticket, now: Moment) -> Int? {
     == old (@entries.get(ticket) is some(own)
       and own.place is :waiting
       and @due_at(own.load) <= now)
-  claim if result is none { identical(self, old self) }
+  claim if result is some(number) {
+    number == @last_batch == old @last_batch + 1
+  } else {
+    identical(self, old self)
+  }
+
   claim if result is some(number) {
     @entries.get(ticket)?.place == :batch(number) and @batches.get(number)?.stage == :claimed
   }
@@ -519,6 +533,7 @@ fn Board.claim_batch(edit self, own: Load, partners: [Load]) -> Int {
   proved require every partner in partners { @has_partner(own, partner) }
   proved require has_no_repeats(partners)
   spec offered = own.weight.units + partners.sum(partner => partner.weight.units)
+  claim result == @last_batch == old @last_batch + 1
   claim @grams_in(result) >= own.weight.units
   claim if offered <= @sizes.capacity.units { @grams_in(result) == offered }
   claim @batches.get(result) == Batch { kind: own.kind, stage: :claimed }
