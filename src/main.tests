@@ -7,6 +7,7 @@ import json
 import sim
 import tasks
 import ./receipts
+import ./samples
 
 // What the fake batch command has done. It takes ten seconds, and makes a litre from five kilos.
 // Then it closes its output, and rinses for as long as it's told to before it exits.
@@ -390,6 +391,15 @@ test "a retry presses the same loads, and no others" {
   })
 }
 
+test "a retry's report is read by itself" {
+  at_mill(() => {
+    (first, _) = jam_the_press()
+    write_file("mill/batches/1/output", "oil 1\noil 2\n".repeat(10))
+    expect run_command("mill retry 1") == CommandResult {}
+    expect receipt(first) == "1: 120.000"
+  })
+}
+
 test "after a power cut in a retry, nothing that the earlier try printed is taken for a report" {
   at_mill(() => {
     _ = jam_the_press()
@@ -585,22 +595,25 @@ test "wherever a withdrawal dies, a load that it took back has its station told"
   })
 }
 
+// Plays an organizer that fills a batch with 400 kg, stalls for `time` and dies, which wakes
+// nobody.
+fn claim_and_stall(time: Duration) {
+  folder = Mill("mill")
+  _organizer = folder.change((edit current) => {
+    expect current.post(samples.load("b", 400), samples.hour(0)) == 1
+    press.take_charge(folder, 1, current.batches[1], 0s) else panic("nobody else has seen it")
+  })
+
+  wait(time)
+}
+
 test "a waiter takes over within a second from an organizer that dies before the start" {
   at_mill(() => {
     other = post("a", 600)
-    other.signal(:stop)
-    organizer = start_command(post_line("b", 400))
-    operation = each(1..=120)
-    _ = sim.pause_at_file_operation(operation, 1m, () => wait(1s), _ => organizer.signal(:stop))
-    if operation == 120 { expect FakePress.history() == ["a b"] }  // So no step is left out.
-
-    // The other waiter sees whatever was saved and goes back to sleep, and a death wakes nobody.
-    other.signal(:cont)
-    wait(each(100ms, 1100ms, 2900ms))
-    is_claimed = run_command("mill status").stdout.contains("batch 1")
-    organizer.signal(:kill)
+    claim_and_stall(100ms * each(1..=30))
+    expect FakePress.history().is_empty()
     wait(notice_limit)
-    expect FakePress.history() == if is_claimed { ["a b"] } else { [] }
+    expect FakePress.history() == ["a b"] and receipt(other) == "1: 120.000"
   })
 }
 
