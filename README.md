@@ -46,16 +46,31 @@ When the pressing is over, it prints one line such as `oil 171.2`, in litres. Th
 If the organizer dies, the command runs on, and another waiter records its oil. If the command ends without that line, as in a power cut, the batch is *stuck*. Its loads stay together and its waiters go on waiting, until the miller uses `record` or `retry`. The command counts as running while anything has its standard output open, so redirect that of a daemon that it starts.
 
 ## What's proved
-- The loads that the board gives for a batch weigh no more than the capacity, and have one variety and one organic status.
+Of the board, which holds the loads and batches:
+- The loads that it gives for a batch weigh no more than the capacity, and have one variety and one organic status.
 - Only a waiting load can be claimed or withdrawn. A claimed load stays in its batch until its oil is recorded, and no load joins that batch later.
-- The board accepts a batch's start only once, unless the batch was stuck and is retried. Recorded oil doesn't change.
-- Given a batch's loads and oil, each load gets one share, which is less than a millilitre from its exact part by weight, and the shares add up exactly to the oil.
+- A post makes a batch exactly when some choice of compatible waiting loads fills one with the new load. That batch is full, and has the new load.
+- Asked about a waiting load, it makes a batch exactly when that load's deadline has arrived, or that of a compatible waiting load that fits with it. The batch has that load and one whose deadline has arrived, and has no room for any compatible load that's left waiting.
+- It accepts a batch's start only once, unless the batch was stuck and is retried. A started batch gets exactly the oil that's reported for it, or is stuck if none is. Recorded oil doesn't change.
+- It gives one receipt for each load of a pressed batch, and none for any other load. The receipt has that load, its batch's number, and that batch's weight and recorded oil. Each share is less than a millilitre from its exact part by weight, and a batch's shares add up exactly to its oil.
 
-These are about one board in memory, and the board's file is also checked for overfull and mixed batches whenever it's read.
+Of the code around it:
+- Only the commands `retry`, `record` and `withdraw` ask the board for those steps, and only for the batch, amount or ticket that they were given.
+- The launcher only turns into the batch command after the board has accepted that batch's start.
+- A settled load is only dropped from the board after a durable save of its outcome has succeeded.
+- Two posts count as one delivery exactly when they differ in nothing but the deadline.
+
+These proofs are about one process, and the board that it has in memory. They don't say that a call ends or can't panic, nor that a waiter makes the call in time.
+
+## What's checked as it runs
+The board's file is refused as damaged if it has an empty, overfull or mixed batch, or a load that's heavier than the capacity.
 
 ## What's only tested
-- That processes take turns with the board, and that it and the receipts survive kills, power cuts and a failing disk. The tests run the program on a simulated machine, and as 200 real stations at once with kills and withdrawals.
-- That a batch is claimed as soon as one can be filled or a deadline arrives. The search is compared with one that tries every choice.
-- Running the command, reading its report, and filing and printing receipts.
+- That processes take turns with the board, and that it and the receipts survive kills, power cuts and a failing disk. So that a command runs only once, and a withdrawal either wins or is refused, rests on these tests as well as the proofs. They run the program on a simulated machine, and as 200 real stations at once with kills and withdrawals.
+- That a waiter acts at its deadline, takes over within a second from an organizer that has died, and files the receipts if whoever recorded the oil died first.
+- Which loads get the places when there's a choice, and who gets an odd millilitre.
+- Reading the command line, and finding the earlier post of a ticket.
+- Running the command and reading its report, including that a retry never reads an earlier try's output.
+- The names and contents of the receipts' files, and what's printed.
 
 It has only been tried on one machine's local disk, with one user. Stations that are different users need a common group and a umask of 002, and a network folder needs working `flock` locks. On four cores, 200 stations that post at once are served in about 5 seconds, and 1,000 in about 2 minutes. With `--full-at` equal to the capacity and 1,000 loads weighed to the gram, one post has taken 25 seconds.
