@@ -51,7 +51,7 @@ Of the board, which holds the loads and batches:
 - Only a waiting load can be claimed or withdrawn. A claimed load stays in its batch until its oil is recorded, and no load joins that batch later.
 - A post makes a batch exactly when some choice of compatible waiting loads fills one with the new load. That batch is full, and has the new load.
 - Asked about a waiting load, it makes a batch exactly when that load's deadline has arrived, or that of a compatible waiting load that fits with it. The batch has that load and one whose deadline has arrived, and has no room for any compatible load that's left waiting.
-- It accepts a batch's start only once, unless the batch was stuck and is retried. A started batch gets exactly the oil that's reported for it, or is stuck if none is. Recorded oil doesn't change.
+- It accepts a batch's start only once, unless the batch was stuck and is retried. Told that the command has ended, it records exactly the oil that was reported, or marks the batch as stuck if none was. Recorded oil doesn't change.
 - It gives one receipt for each load of a pressed batch, and none for any other load. The receipt has that load, its batch's number, and that batch's weight and recorded oil. Each share is less than a millilitre from its exact part by weight, and a batch's shares add up exactly to its oil.
 
 Of the code around it:

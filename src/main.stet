@@ -65,6 +65,11 @@ const exit_not_run: u8 = 127  // A shell uses the same code.
 claim never uses Board.new except [Mill.create]
 claim never uses Board.drop_settled except [Mill.file_outcomes]
 
+// So the claims on `run` cover every use of these.
+claim never uses Board.retry except [run]
+claim never uses Board.record except [run]
+claim never uses Board.withdraw except [run]
+
 fn Init.sizes(self) -> Sizes {
   nine_tenths = Thousandths.units((@capacity.units * 9).ceil_div(10))
   Sizes { capacity: @capacity, full_at: @full_at else nine_tenths }
