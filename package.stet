@@ -5,3 +5,4 @@ limits src/main.stet
   may edit $1
   may run $--press *, /proc/self/exe *
   may read /etc/localtime, /usr/share/zoneinfo
+  only src/main may use Stdout

@@ -50,6 +50,10 @@ pub fn Mill.read(self) -> Board {
 // Lets `step` change the board while every other change waits, and makes that durable with one
 // rename.
 pub fn Mill.change<R: Owned, E>(self, step: fn(edit Board) -> R fails E) -> R {
+  // Printing stops for as long as a terminal is paused, so it's never done while others wait for a
+  // lock. A wait for a lock only says so after ten seconds, and before it has that lock.
+  claim never uses Log except [io.File.lock]
+
   _ = @read()  // This keeps a lock file out of a folder that was named by mistake.
   _lock = @lock()
   before = @read()

@@ -1,4 +1,5 @@
 // What the miller can do about a batch whose command reported no oil.
+import io
 import ./board { Board }
 import ./loads { Litres }
 import ./mill { Mill }
@@ -22,6 +23,8 @@ pub fn retry(folder: Mill, number: Int) {
 }
 
 fn decide<E>(folder: Mill, number: Int, decision: fn(edit Board) fails E) {
+  claim never uses Log except [io.File.lock]  // It holds locks: see `Mill.change`.
+
   output = press.lock_output(folder, number, patience) else fail StillRunning { batch: number }
   output.conclude()  // With no waiter left, there may be a report that nobody has read.
   folder.change(decision)

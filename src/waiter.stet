@@ -1,5 +1,6 @@
 // What a station's process does from posting its load until it has the outcome. A waiter remembers
 // nothing that isn't on the board, so any other can carry on if it dies.
+import io
 import system
 import ./board { Board, Entry, Refusal }
 import ./loads { Load, Ticket }
@@ -44,6 +45,8 @@ pub fn Waiter.wait(self) -> Outcome {
 
 // Does whatever the load needs now, and returns how long it can then be left.
 fn Waiter.act(self, current: Board, entry: Entry) -> Duration {
+  claim never uses Log except [io.File.lock]  // It holds locks: see `Mill.change`.
+
   match entry.place {
     :waiting => {
       left = current.due_at(entry.load) - Clock.now()
@@ -68,6 +71,8 @@ fn Waiter.act(self, current: Board, entry: Entry) -> Duration {
 // Runs the batch that `claim_batch` claims, if any. It takes charge before the claim is saved, so
 // that no other waiter can see the batch and get there first.
 fn Waiter.organize<E>(self, claim_batch: fn(edit Board) -> Int? fails E) {
+  claim never uses Log except [io.File.lock]  // It holds locks: see `Mill.change`.
+
   claimed = @folder.change((edit current) => {
     number = try claim_batch(edit current)
     press.take_charge(@folder, number, current.batches[number], forever)
