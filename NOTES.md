@@ -21,6 +21,7 @@
 - A deadline that has passed is refused as a likely typo. `--within 0s` presses at once.
 - A deadline is when the batch is claimed and its command is started, and not when the pressing ends.
 - A waiter notices within a second that its batch's organizer has died, that the command has ended or that the clock was set. It hears of other changes at once, or within a second where inotify isn't available.
+- A station whose terminal is paused stops at its next message, and holds up no other. Until it goes on, its load counts as having no waiter.
 - If a new load could fill a batch in several ways, the earliest deadline gets a place first, and then the earliest post.
 - A batch that's claimed at a deadline has its organizer's load, and then each compatible load that still fits, in that same order.
 - A waiter only organizes a batch that has its own load. So a load with no waiter is pressed at its deadline only if it fits with a load that has one. Otherwise `status` shows it as overdue until someone runs `wait`.

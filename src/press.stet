@@ -3,7 +3,8 @@
 //
 // - The waiter that organizes the batch locks `organizer-1`, or for a retry the next number, so
 //   that an earlier organizer can't be in its way. It starts a *launcher*, which is a copy of this
-//   program in a session of its own, so that the pressing goes on if the organizer dies.
+//   program in a session of its own, and hands it that lock. So the pressing goes on, whatever
+//   becomes of the organizer.
 // - The launcher locks `output`, marks the batch as started and turns into the command, which keeps
 //   that open file as its standard output. So this lock is free only when nothing is left that
 //   could report the oil. A batch's stage is only changed by whoever holds it.
@@ -18,6 +19,7 @@ import ./mill { Mill }
 import ./report
 
 pub unique type Organizer { folder: Mill, number: Int, claimed: Batch, lock: io.File }
+pub type Launcher { folder: Mill, number: Int, claimed: Batch, child: exec.ChildId }
 pub unique type Output { folder: Mill, number: Int, file: io.File }
 
 pub fn check_exists(program: Setting) { exec.check_exists("{program}") }
@@ -36,30 +38,46 @@ pub fn lock_output(folder: Mill, number: Int, wait: Duration) -> Output? {
   Output { folder, number, file: try open_locked(folder, number, "output", wait) }
 }
 
-// Starts the command unless that has been done, and waits for it to end. Nothing tells of a command
-// that closes its output and runs on, so this looks for that once in each `interval`.
-pub fn Organizer.run(take self, program: Setting, interval: Duration) {
-  if not @is_unstarted() { return }
+// Starts a launcher, unless the command has been started already.
+pub fn Organizer.start_launcher(take self, program: Setting) -> Launcher? {
+  if not is_unstarted(@folder, @number, @claimed) { return none }
 
-  Log.line("olives: this station is organizing batch {@number}")
-  errors = batch_file(@folder, @number, "errors")
+  lock = match Exec.from_file(@lock.handle, 0) {
+    :ok(lock) => lock
+    :failed(reason) => fail @lock.error(reason)
+  }
+
   (top, press) = (exec.any_argument(@folder.top), exec.any_argument(program))
-  launcher: Command = "/proc/self/exe {top} launch {@number} --press={press}"
-  options = exec.Start { error: :file(errors, :append), group: :new_session }
-  child = match exec.start_detached(launcher, options) {
-    :started(started) => started
+  command: Command = "/proc/self/exe {top} launch {@number} --press={press}"
+  options = exec.Start {
+    error: :file(batch_file(@folder, @number, "errors"), :append),
+    extra_fds: [lock.id()],
+    group: :new_session,
+    input_permit: exec.any_input(),
+  }
+
+  match exec.start_detached(command, options) {
+    :started(child) => Launcher { folder: @folder, number: @number, claimed: @claimed, child }
     :not_runnable => fail error.other("this program can't start a copy of itself")
     :failed(reason) => fail error.other("batch {@number} couldn't be started: {reason}")
   }
+}
+
+// Waits for the command to end. Nothing tells of a command that closes its output and runs on, so
+// this looks for that once in each `interval`.
+pub fn Launcher.follow(self, interval: Duration) {
+  Log.line("olives: this station is organizing batch {@number}")
 
   var ending = exec.StopResult.timed_out
   loop {
-    ending = tasks.limit_waits(interval, () => exec.wait_for_end(child))
+    ending = tasks.limit_waits(interval, () => exec.wait_for_end(@child))
     if ending is not :timed_out { break }
-    if not @is_unstarted() and lock_output(@folder, @number, 0s) is not none { return }
+    if is_unstarted(@folder, @number, @claimed) { continue }
+    if lock_output(@folder, @number, 0s) is not none { return }
   }
 
-  if @is_unstarted() {
+  if is_unstarted(@folder, @number, @claimed) {
+    errors = batch_file(@folder, @number, "errors")
     fail error.other("batch {@number} couldn't be started, see {errors.display()}")
   }
 
@@ -68,7 +86,9 @@ pub fn Organizer.run(take self, program: Setting, interval: Duration) {
   }
 }
 
-fn Organizer.is_unstarted(self) -> Bool { @folder.read().batches.get(@number) == @claimed }
+fn is_unstarted(folder: Mill, number: Int, claimed: Batch) -> Bool {
+  folder.read().batches.get(number) == claimed
+}
 
 // If the batch was started, its command has now ended, so this records what it reported.
 pub fn Output.conclude(self) {

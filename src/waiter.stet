@@ -5,7 +5,7 @@ import system
 import ./board { Board, Entry, Refusal }
 import ./loads { Load, Ticket }
 import ./mill { Mill }
-import ./press
+import ./press { Launcher }
 import ./receipts { Outcome }
 
 // The longest that a waiter goes without looking at the board, its batch's lock and the clock.
@@ -13,15 +13,25 @@ const tick = 1s
 
 pub data Waiter { folder: Mill, ticket: Ticket, program: Setting }
 
+// What a waiter does before its next look at the board.
+type Next = look_again | sleep(Duration) | follow(Launcher)
+
 // Posts the load, unless this repeats an earlier post, and organizes the batch if it fills one.
 pub fn Waiter.post(self, load: Load, now: Moment) {
-  @organize((edit current) => {
+  var is_repeat = false
+  launched = @organize((edit current) => {
     earlier = current.entries.get(@ticket)?.load else @folder.outcome(@ticket)?.load()
     if earlier is not some(posted) { return current.post(load, now) }
     if not posted.is_same_delivery(load) { fail Refusal.ticket_taken(@ticket) }
-    Log.line("olives: {@ticket} was posted before, and keeps its first deadline")
+    is_repeat = true
     none
   })
+
+  if is_repeat {
+    Log.line("olives: {@ticket} was posted before, and keeps its first deadline")
+  }
+
+  if launched is some(launcher) { launcher.follow(tick) }
 }
 
 pub fn Waiter.wait(self) -> Outcome {
@@ -38,47 +48,52 @@ pub fn Waiter.wait(self) -> Outcome {
       last_news = latest
     }
 
-    pause = @act(current, entry)
-    if pause > 0s { alarm.sleep(pause) }
+    match @act(current, entry) {
+      :look_again => {}
+      :sleep(pause) => alarm.sleep(pause)
+      :follow(launcher) => launcher.follow(tick)
+    }
   }
 }
 
-// Does whatever the load needs now, and returns how long it can then be left.
-fn Waiter.act(self, current: Board, entry: Entry) -> Duration {
+// Does whatever the load needs now.
+fn Waiter.act(self, current: Board, entry: Entry) -> Next {
   claim never uses Log except [io.File.lock]  // It holds locks: see `Mill.change`.
 
   match entry.place {
     :waiting => {
       left = current.due_at(entry.load) - Clock.now()
-      if left > 0s { return min(left, tick) }
-      @organize((edit latest) => latest.claim_if_due(@ticket, Clock.now()))
+      if left > 0s { return :sleep(min(left, tick)) }
+      launched = @organize((edit latest) => latest.claim_if_due(@ticket, Clock.now()))
+      if launched is some(launcher) { return :follow(launcher) }
     }
     :withdrawn => @folder.finish_filing()
     :batch(number) => match current.batches[number].stage {
       :claimed => {
-        organizer = press.take_charge(@folder, number, current.batches[number], 0s) else return tick
-        organizer.run(@program, tick)
+        organizer =
+          press.take_charge(@folder, number, current.batches[number], 0s) else return :sleep(tick)
+        if organizer.start_launcher(@program) is some(launcher) { return :follow(launcher) }
       }
-      :started => (press.lock_output(@folder, number, 0s) else return tick).conclude()
-      :stuck => return tick
+      :started => (press.lock_output(@folder, number, 0s) else return :sleep(tick)).conclude()
+      :stuck => return :sleep(tick)
       :pressed(_) => @folder.finish_filing()
     }
   }
 
-  0s
+  :look_again
 }
 
-// Runs the batch that `claim_batch` claims, if any. It takes charge before the claim is saved, so
-// that no other waiter can see the batch and get there first.
-fn Waiter.organize<E>(self, claim_batch: fn(edit Board) -> Int? fails E) {
+// Launches the batch that `claim_batch` claims, if any. It takes charge before the claim is saved,
+// so that no other waiter can see the batch and get there first.
+fn Waiter.organize<E>(self, claim_batch: fn(edit Board) -> Int? fails E) -> Launcher? {
   claim never uses Log except [io.File.lock]  // It holds locks: see `Mill.change`.
 
-  claimed = @folder.change((edit current) => {
+  organizer = try @folder.change((edit current) => {
     number = try claim_batch(edit current)
     press.take_charge(@folder, number, current.batches[number], forever)
   })
 
-  if take claimed is some(organizer) { organizer.run(@program, tick) }
+  organizer.start_launcher(@program)
 }
 
 fn news(current: Board, entry: Entry) -> Text? {

@@ -99,10 +99,22 @@ expect_share i 150.000
 touch rinsed
 await test -e exited
 
+# The launcher is slow to start the command, and stays in charge, so the other waiter starts none.
+mkdir "the mill/batches/7"
+exec 9> "the mill/batches/7/output"
+flock 9
+finish 7 'echo oil 100'
+post k 600 --within 1h
+post l 400 --within 1h
+sleep 1.5
+flock -u 9
+expect_share k 60.000
+if grep organizing k.log; then fail "batch 7 had two launchers"; fi
+
 # The command can't be run after all, so the miller presses by hand.
 echo 'not a program' > press
 post j 1000 --within 1h
-await grep -q 'batch 7 is stuck' j.log
-grep -q "can't run ./press" "the mill/batches/7/errors"
-"$PROGRAM" "the mill" record 7 175
+await grep -q 'batch 8 is stuck' j.log
+grep -q "can't run ./press" "the mill/batches/8/errors"
+"$PROGRAM" "the mill" record 8 175
 expect_share j 175.000
