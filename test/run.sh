@@ -111,10 +111,20 @@ flock -u 9
 expect_share k 60.000
 if grep organizing k.log; then fail "batch 7 had two launchers"; fi
 
+# The command also reaches its output by name, and what it prints next mustn't land on the report.
+finish 8 'echo start; echo oil 171.2 > /dev/stdout; echo'
+post m 1000 --within 1h
+expect_share m 171.200
+
+finish 9 'echo grinding; echo oil 171.2 >> /dev/stdout; echo rinsing'
+post n 1000 --within 1h
+expect_share n 171.200
+printf 'grinding\noil 171.2\nrinsing\n' | diff - "the mill/batches/9/output"
+
 # The command can't be run after all, so the miller presses by hand.
 echo 'not a program' > press
 post j 1000 --within 1h
-await grep -q 'batch 8 is stuck' j.log
-grep -q "can't run ./press" "the mill/batches/8/errors"
-"$PROGRAM" "the mill" record 8 175
+await grep -q 'batch 10 is stuck' j.log
+grep -q "can't run ./press" "the mill/batches/10/errors"
+"$PROGRAM" "the mill" record 10 175
 expect_share j 175.000
