@@ -43,7 +43,7 @@ The exit code is 0 for success, 1 for a refusal or a failure, 2 for a wrong comm
 
 When the pressing is over, it prints one line such as `oil 171.2`, in litres. That line is what counts, whatever the exit code. All that it prints is kept in FOLDER/batches/NUMBER.
 
-If the organizer dies, the command runs on, and another waiter records its oil. If the command ends without that line, as in a power cut, the batch is *stuck*. Its loads stay together and its waiters go on waiting, until the miller uses `record` or `retry`. The command counts as running while anything has its standard output open, so redirect that of a daemon that it starts.
+If the organizer dies, the command runs on, and another waiter records its oil. If the command ends without that line, as in a power cut, the batch is *stuck*. Its loads stay together and its waiters go on waiting, until the miller uses `record` or `retry`. The command counts as running while anything has its standard output open, so redirect that of a daemon that it starts. That output is a file, so writing to it with `> /dev/stdout` erases what was printed before, and `>> /dev/stdout` doesn't.
 
 ## What's proved
 Of the board, which holds the loads and batches:

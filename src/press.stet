@@ -11,6 +11,7 @@
 import error
 import exec
 import io
+import net
 import system
 import tasks
 import ./board { Batch, Board }
@@ -42,11 +43,7 @@ pub fn lock_output(folder: Mill, number: Int, wait: Duration) -> Output? {
 pub fn Organizer.start_launcher(take self, program: Setting) -> Launcher? {
   if not is_unstarted(@folder, @number, @claimed) { return none }
 
-  lock = match Exec.from_file(@lock.handle, 0) {
-    :ok(lock) => lock
-    :failed(reason) => fail @lock.error(reason)
-  }
-
+  lock = for_child(@lock)
   (top, press) = (exec.any_argument(@folder.top), exec.any_argument(program))
   command: Command = "/proc/self/exe {top} launch {@number} --press={press}"
   options = exec.Start {
@@ -93,11 +90,10 @@ fn is_unstarted(folder: Mill, number: Int, claimed: Batch) -> Bool {
 // If the batch was started, its command has now ended, so this records what it reported.
 pub fn Output.conclude(self) {
   claim before Board.conclude(_, number, reported) {
-    number == @number
-      and any io.File.read_all(_, _) returned printed { reported == report.oil_in(printed) }
+    number == @number and any io.read(_, _) returned printed { reported == report.oil_in(printed) }
   }
 
-  oil = report.oil_in(@file.read_all())
+  oil = report.oil_in(io.read(batch_file(@folder, @number, "output")))
   @folder.change((edit current) => current.conclude(@number, oil))
 }
 
@@ -106,11 +102,7 @@ pub fn launch(folder: Mill, number: Int, program: Setting) -> system.FsError {
   claim before exec.replace(_, _) { mark_started(number: number) returned _ }
 
   (output, settings) = mark_started(folder, number)
-  stream = match Exec.from_file(output.file.handle, 0) {
-    :ok(stream) => stream
-    :failed(reason) => return reason
-  }
-
+  stream = for_child(output.file)
   options = exec.Start {
     input: :file(batch_file(folder, number, "loads"), :read),
     output: :conn(stream.id()),
@@ -156,9 +148,26 @@ fn variables(number: Int, kind: Kind, pressed: [Load]) -> List<exec.EnvVar> {
 
 fn open_locked(folder: Mill, number: Int, name: Str, wait: Duration) -> io.File? {
   io.make_folders("{folder.top}/batches/{number}", durable: false)
-  file = io.open_to_write(batch_file(folder, number, name), durable: false)
+  file = open_to_append(batch_file(folder, number, name))
   file.lock(wait) catch io.Error { reason: :busy, .. } { return none }
   file
+}
+
+// A command can also reach its streams by name, as /dev/stdout. Only if each write goes to the end
+// can none land on an earlier one, and turn "oil 171.2" into "oil 17".
+fn open_to_append(path: Path) -> io.File {
+  match FileControl.open_append(:path(path), 0o666) {
+    :ok(handle) => io.File.of(handle, path.display())
+    :failed(reason) => fail io.error(path, reason)
+  }
+}
+
+// Returns a copy of the open file that a child can be given, which shares its lock.
+fn for_child(file: io.File) -> net.Conn {
+  match Exec.from_file_at_end(file.handle) {
+    :ok(stream) => stream
+    :failed(reason) => fail file.error(reason)
+  }
 }
 
 fn batch_file(folder: Mill, number: Int, name: Str) -> Path {
