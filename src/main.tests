@@ -400,6 +400,20 @@ test "a retry's report is read by itself" {
   })
 }
 
+// Returns what each of batch 1's files holds.
+fn batch_files() -> List<Text> {
+  io.list_names("mill/batches/1").filter_map(name => read_file("mill/batches/1/{name}"))
+}
+
+test "a retry keeps what the earlier try printed" {
+  at_mill(() => {
+    (first, _) = jam_the_press()
+    write_file("mill/batches/1/output", "oil 171,2\n")
+    expect run_command("mill retry 1") == CommandResult {}
+    expect receipt(first) == "1: 120.000" and batch_files().has("oil 171,2\n")
+  })
+}
+
 test "after a power cut in a retry, nothing that the earlier try printed is taken for a report" {
   at_mill(() => {
     _ = jam_the_press()
