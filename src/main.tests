@@ -414,6 +414,43 @@ test "a retry keeps what the earlier try printed" {
   })
 }
 
+test "wherever the power fails in a run of retries, nothing that a try printed is lost" {
+  at_mill(() => {
+    _ = jam_the_press()
+    FakePress.set_broken(true)
+    var printed = List<Text>()
+    operation = each(1..=150)
+    for attempt in 1..=3 {
+      printed.push("try {attempt} made no oil\n")
+      write_file("mill/batches/1/output", printed[attempt - 1])
+      io.sync_tree("mill")  // The kernel does this while the miller decides.
+      main_host().kill()
+      expect run_command("mill retry 1") == CommandResult {}
+
+      _ = start_command("mill wait a --press press")
+      (_, runs_before) = sim.pause_at_file_operation(
+        operation,
+        1m,
+        () => wait(5s),
+        _ => {
+          main_host().kill()
+          FakePress.history().size
+        },
+      )
+
+      // So no step before the pressing is left out.
+      if operation == 150 { expect runs_before is none or runs_before == attempt + 1 }
+      main_host().kill()
+      main_host().edit_disk((edit disk) => disk.restart(operation))
+      _ = start_command("mill wait a --press press")
+      wait(15s)
+      expect run_command("mill status").stdout.contains("batch 1, stuck")
+    }
+
+    expect printed.all(output => batch_files().has(output))
+  })
+}
+
 test "after a power cut in a retry, nothing that the earlier try printed is taken for a report" {
   at_mill(() => {
     _ = jam_the_press()
