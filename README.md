@@ -41,7 +41,7 @@ The exit code is 0 for success, 1 for a refusal or a failure, 2 for a wrong comm
 ## The batch command
 `--press` names a program, which gets no arguments. It finds its batch in the variables `BATCH_NUMBER`, `BATCH_KG`, `BATCH_VARIETY` and `BATCH_ORGANIC` (`yes` or `no`). Its input has a line for each load: the ticket, the kilograms and the grower, with tabs between them.
 
-When the pressing is over, it prints one line such as `oil 171.2`, in litres. That line is what counts, whatever the exit code. All that it prints is kept in FOLDER/batches/NUMBER.
+When the pressing is over, it prints one line such as `oil 171.2`, in litres. That line is what counts, whatever the exit code. All that it prints is kept in FOLDER/batches/NUMBER, as `output` and `errors`. A retry first moves the earlier try's output to `output-1`, `output-2` and so on.
 
 If the organizer dies, the command runs on, and another waiter records its oil. If the command ends without that line, as in a power cut, the batch is *stuck*. Its loads stay together and its waiters go on waiting, until the miller uses `record` or `retry`. The command counts as running while anything has its standard output open, so redirect that of a daemon that it starts. That output is a file, so writing to it with `> /dev/stdout` erases what was printed before, and `>> /dev/stdout` doesn't.
 

@@ -122,10 +122,7 @@ pub fn mark_started(folder: Mill, number: Int) -> (Output, List<exec.EnvVar>) {
   output = lock_output(folder, number, forever) else panic("that wait has no end")
   settings = folder.change((edit current) => {
     current.start(number)
-
-    // What an earlier try printed mustn't be taken for part of this one's report.
-    output.file.resize(0)
-    output.file.sync()
+    output.set_aside(current.batches[number].starts - 1)
 
     pressed = current.loads_in(number)
     rows = pressed.map(load => "{load.ticket}\t{load.weight}\t{load.grower}\n")
@@ -134,6 +131,18 @@ pub fn mark_started(folder: Mill, number: Int) -> (Output, List<exec.EnvVar>) {
   })
 
   (output, settings)
+}
+
+// Moves what an earlier try printed to a file of its own, so that it isn't taken for part of the
+// next one's report. If the output is empty, a launcher that then died may have moved it already.
+fn Output.set_aside(self, earlier_try: Int) {
+  if @file.size() > 0 {
+    kept = batch_file(@folder, @number, "output-{earlier_try}")
+    io.copy_file(batch_file(@folder, @number, "output"), kept)
+  }
+
+  @file.resize(0)
+  @file.sync()
 }
 
 fn variables(number: Int, kind: Kind, pressed: [Load]) -> List<exec.EnvVar> {
