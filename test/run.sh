@@ -1,6 +1,7 @@
 #!/bin/sh
 # Runs the built program, $PROGRAM, as real stations with a real batch command.
 set -eu
+umask 002  # As for stations that are different users.
 
 fail() { echo "$*"; exit 1; }
 
@@ -128,3 +129,7 @@ await grep -q 'batch 10 is stuck' j.log
 grep -q "can't run ./press" "the mill/batches/10/errors"
 "$PROGRAM" "the mill" record 10 175
 expect_share j 175.000
+
+# Another user's waiter may have to retry a batch, and the miller has to read why it failed.
+mode=$(stat -c %a "the mill/batches/10/errors")
+[ "$mode" = 664 ] || fail "a batch's errors have the mode $mode"
