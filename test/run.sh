@@ -130,6 +130,9 @@ grep -q "can't run ./press" "the mill/batches/10/errors"
 "$PROGRAM" "the mill" record 10 175
 expect_share j 175.000
 
-# Another user's waiter may have to retry a batch, and the miller has to read why it failed.
-mode=$(stat -c %a "the mill/batches/10/errors")
-[ "$mode" = 664 ] || fail "a batch's errors have the mode $mode"
+# Any station or the miller may have to go on from here, so nothing is closed to their group.
+post o 100 --within 1h
+"$PROGRAM" "the mill" withdraw o
+await grep -q withdrawn o.log
+closed=$(find "the mill" -type f ! -perm 664 -o -type d ! -perm -775)
+[ -z "$closed" ] || fail "other users can't use: $closed"
