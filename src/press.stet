@@ -44,10 +44,13 @@ pub fn Organizer.start_launcher(take self, program: Setting) -> Launcher? {
   if not is_unstarted(@folder, @number, @claimed) { return none }
 
   lock = for_child(@lock)
+
+  // `:file` would make a file that only its owner can open, and stations may be different users.
+  errors = for_child(open_to_append(batch_file(@folder, @number, "errors")))
   (top, press) = (exec.any_argument(@folder.top), exec.any_argument(program))
   command: Command = "/proc/self/exe {top} launch {@number} --press={press}"
   options = exec.Start {
-    error: :file(batch_file(@folder, @number, "errors"), :append),
+    error: :conn(errors.id()),
     extra_fds: [lock.id()],
     group: :new_session,
     input_permit: exec.any_input(),
