@@ -189,6 +189,15 @@ test "a damaged board is reported and left alone" {
   })
 }
 
+test "a mill that has lost its board isn't set up as a new one" {
+  at_mill(() => {
+    expect receipt(post("a", 1000)) == "1: 200.000"
+    io.remove("mill/board.json")
+    expect run_command("mill init --capacity 1000")
+      == refusal("\"mill\" has batches or receipts but no board.json, so use a new folder")
+  })
+}
+
 test "whatever fails, init makes a whole mill or none" {
   at_mill(() => check_all_or_nothing("other init --capacity 500", reads: ["other status"]))
 }
