@@ -198,6 +198,26 @@ test "a mill that has lost its board isn't set up as a new one" {
   })
 }
 
+test "whichever parts of the folder are lost, no batch that it remembers gives up its number" {
+  at_mill(() => {
+    expect receipt(post("a", 1000)) == "1: 200.000"
+    kept = List.filled_by(4, _ => each(true, false))
+    for i, part in ["board.json", "receipts", "batches", "lock"] {
+      if not kept[i] { io.remove_tree("mill/{part}") }
+    }
+
+    _ = run_command("mill init --capacity 1000")
+    result = run_command(post_line("b", 950))
+    if kept[0] {
+      expect result.stdout.contains("batch   2,")
+    } else if kept[1] or kept[2] {
+      expect result.exit_code == 1 and FakePress.history() == ["a"]
+    } else {
+      expect result.stdout.contains("batch   1,")  // Nothing says that this was ever a mill.
+    }
+  })
+}
+
 test "whatever fails, init makes a whole mill or none" {
   at_mill(() => check_all_or_nothing("other init --capacity 500", reads: ["other status"]))
 }
