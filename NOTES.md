@@ -32,4 +32,5 @@
 - A report with no newline, two reports, or one that isn't a valid amount counts as no report.
 - `record` and `retry` are refused while the command is running and once the oil is recorded. `record` also accepts a batch whose command was never started.
 - A mill's sizes can't be changed. For another press or season, make another folder.
+- `init` refuses a folder that has batches or receipts but has lost its board, since batch numbers would be used twice.
 - `status` shows deadlines in the machine's time zone. Messages and files give them in UTC.

@@ -18,12 +18,18 @@ const board_name = "board.json"
 
 pub type Mill { pub readonly top: Path }
 
-pub type FolderError = not_a_mill(Text) | other_sizes(Sizes) | damaged(file: Text, json.Error)
+pub type FolderError =
+  | not_a_mill(Text)
+  | board_lost(Text)
+  | other_sizes(Sizes)
+  | damaged(file: Text, json.Error)
 
 pub FolderError is Shown {
   fn text(self) -> LogLine {
     match self {
       :not_a_mill(folder) => "{folder} isn't a mill's folder, which `init` makes"
+      :board_lost(folder) =>
+        "{folder} has batches or receipts but no board.json, so use a new folder"
       :other_sizes(sizes) =>
         "this mill already has batches of {sizes.full_at} to {sizes.capacity} kg"
       :damaged(file, reason) => "{file} is damaged: {reason}"
@@ -37,9 +43,18 @@ pub fn Mill.new(top: Path) -> Mill { Mill { top } }
 pub fn Mill.create(self, sizes: Sizes) {
   io.make_folders("{@top}/receipts")
   _lock = @lock()
-  found = read_saved<Board>(@board_file()) else Board.new(sizes)
+  saved = read_saved<Board>(@board_file())
+
+  // A new board would give out the numbers of earlier batches again.
+  if saved is none and @has_history() { fail FolderError.board_lost(@top.display()) }
+
+  found = saved else Board.new(sizes)
   if found.sizes != sizes { fail FolderError.other_sizes(found.sizes) }
   @save(found)
+}
+
+fn Mill.has_history(self) -> Bool {
+  io.exists("{@top}/batches") or not io.list_names("{@top}/receipts").is_empty()
 }
 
 // Returns the board, which may be out of date at once. To act on it, use `change`.
