@@ -70,6 +70,11 @@ claim never uses Board.retry except [run]
 claim never uses Board.record except [run]
 claim never uses Board.withdraw except [run]
 
+// So a batch's command is only marked as started by a launcher, and its oil is only what it
+// printed.
+claim never uses Board.start except [press.mark_started]
+claim never uses Board.conclude except [press.Output.conclude]
+
 fn Init.sizes(self) -> Sizes {
   nine_tenths = Thousandths.units((@capacity.units * 9).ceil_div(10))
   Sizes { capacity: @capacity, full_at: @full_at else nine_tenths }

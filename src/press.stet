@@ -93,12 +93,15 @@ fn is_unstarted(folder: Mill, number: Int, claimed: Batch) -> Bool {
 // If the batch was started, its command has now ended, so this records what it reported.
 pub fn Output.conclude(self) {
   claim before Board.conclude(_, number, reported) {
-    number == @number and any io.read(_, _) returned printed { reported == report.oil_in(printed) }
+    number == @number
+      and any Output.printed(_) returned printed { reported == report.oil_in(printed) }
   }
 
-  oil = report.oil_in(io.read(batch_file(@folder, @number, "output")))
+  oil = report.oil_in(@printed())
   @folder.change((edit current) => current.conclude(@number, oil))
 }
+
+fn Output.printed(self) -> List<u8> { io.read(batch_file(@folder, @number, "output")) }
 
 // Is the launcher. It returns only if the command can't be run.
 pub fn launch(folder: Mill, number: Int, program: Setting) -> system.FsError {
