@@ -5,6 +5,13 @@
 - **When is a batch full?** Loads can't be split, so they seldom add up to the capacity exactly. Here a batch is full from 90% of the capacity, and the mill can choose another weight.
 - **What if the batch command ends without saying how much oil there was?** Nobody can tell from the folder whether the fruit was pressed. Here the command isn't run again by itself: the batch's waiters go on waiting until the miller records the oil or asks for another try.
 - **Can two batches be pressed at once?** Here each batch's command starts as soon as the batch is claimed, so that one which hangs holds up no other. A mill with one press makes its command take turns, as with flock(1).
+- **Should a load whose station has stopped still meet its deadline?** Here it can miss it, though other stations are waiting, since a waiter only organizes a batch that has its own load. It can even lose its place to a load with hours to spare: if 500 and 350 kg are due together and 300 kg isn't, whichever waiter looks first decides which goes with the 500. The alternative is that any waiter presses any overdue load, and that due loads get the places first.
+- **May the miller overrule a command that hangs?** Here its waiters wait without limit, even if it has reported, and `record` is refused until someone kills it. The alternative is a time limit, or a forced `record`.
+- **Should a station that's suspended in mid-change lose its turn?** Here a process that stops while it holds a lock, as by Ctrl-Z during a save, holds up the mill or its batch until it goes on or is killed. So can a paused terminal, if its station has to say that it has waited ten seconds for the board. The alternative is to kill such a process after a time limit.
+- **Whose `--press` is run?** Here it's the organizer's, from its own working folder, so every station has to name the same program. The alternative is for `init` to fix one for the mill.
+- **May old receipts be cleared away?** Here a receipt's file is all that remembers its ticket, so posting that ticket again after the file is removed presses it again. The alternative is a separate list of used tickets.
+- **Should names that look alike be one name?** Here a variety with an invisible character or a doubled space is another variety, and a name can be wholly invisible. A name with a right-to-left mark, as pasted Arabic may have, is refused. The alternative is to drop such characters.
+- **Does a mill need exact batches, or 1,000 posts at once?** Both work, but slowly, and deadlines wait meanwhile. README.md has the times. The alternatives are to keep `--full-at` some way below the capacity, and to keep a log in place of one board file.
 
 ## Rules that must always hold
 1. My load goes into one batch at most, and stays in it, whichever process dies.
@@ -29,7 +36,8 @@
 - A ticket is 1 to 64 ASCII letters, digits, dashes or underscores, and doesn't begin with a dash. It's never used for a second load, even after a withdrawal.
 - Posting a ticket again keeps its first deadline, and is refused if its grower, weight, variety or organic status differs.
 - Shares are rounded down to the millilitre. The millilitres that are left go to the loads that lost the most by that, or to the earlier post of two.
-- A report with no newline, two reports, or one that isn't a valid amount counts as no report.
+- A report with no newline, two reports, or one that isn't a valid amount counts as no report. Any line that begins with "oil " is a report, even "oil temperature 27".
+- `status` shows a batch as started until a waiter, `record` or `retry` has seen that its command ended.
 - `record` and `retry` are refused while the command is running and once the oil is recorded. `record` also accepts a batch whose command was never started.
 - A mill's sizes can't be changed. For another press or season, make another folder.
 - `init` refuses a folder that has batches or receipts but has lost its board, since batch numbers would be used twice.

@@ -39,9 +39,9 @@ Each begins with `olives FOLDER`, and has a `--help`.
 The exit code is 0 for success, 1 for a refusal or a failure, 2 for a wrong command line, and 3 from a waiter whose load was withdrawn. Receipts are also kept as JSON, in FOLDER/receipts.
 
 ## The batch command
-`--press` names a program, which gets no arguments. It finds its batch in the variables `BATCH_NUMBER`, `BATCH_KG`, `BATCH_VARIETY` and `BATCH_ORGANIC` (`yes` or `no`). Its input has a line for each load: the ticket, the kilograms and the grower, with tabs between them.
+`--press` names a program, which gets no arguments and can't be inside the shared folder. It finds its batch in the variables `BATCH_NUMBER`, `BATCH_KG`, `BATCH_VARIETY` and `BATCH_ORGANIC` (`yes` or `no`). Its input has a line for each load: the ticket, the kilograms and the grower, with tabs between them.
 
-When the pressing is over, it prints one line such as `oil 171.2`, in litres. That line is what counts, whatever the exit code. All that it prints is kept in FOLDER/batches/NUMBER, as `output` and `errors`. A retry first moves the earlier try's output to `output-1`, `output-2` and so on.
+When the pressing is over, it prints one line such as `oil 171.2`, in litres. That line is what counts, whatever the exit code, and no other may begin with the word `oil`. All that it prints is kept in FOLDER/batches/NUMBER, as `output` and `errors`. A retry first moves the earlier try's output to `output-1`, `output-2` and so on.
 
 If the organizer dies, the command runs on, and another waiter records its oil. If the command ends without that line, as in a power cut, the batch is *stuck*. Its loads stay together and its waiters go on waiting, until the miller uses `record` or `retry`. The command counts as running while anything has its standard output open, so redirect that of a daemon that it starts. That output is a file, so writing to it with `> /dev/stdout` erases what was printed before, and `>> /dev/stdout` doesn't.
 
@@ -57,6 +57,7 @@ Of the board, which holds the loads and batches:
 Of the code around it:
 - Only the commands `retry`, `record` and `withdraw` ask the board for those steps, and only for the batch, amount or ticket that they were given.
 - The launcher only turns into the batch command after the board has accepted that batch's start.
+- The code that changes the board, claims a batch or launches one prints nothing, except to tell of a long wait for a lock. That a paused terminal therefore holds up no other station is only tested.
 - A settled load is only dropped from the board after a durable save of its outcome has succeeded.
 - Two posts count as one delivery exactly when they differ in nothing but the deadline.
 
@@ -70,7 +71,8 @@ The board's file is refused as damaged if it has an empty, overfull or mixed bat
 - That a waiter acts at its deadline, takes over within a second from an organizer that has died, and files the receipts if whoever recorded the oil died first.
 - Which loads get the places when there's a choice, and who gets an odd millilitre.
 - Reading the command line, and finding the earlier post of a ticket.
-- Running the command and reading its report, including that a retry never reads an earlier try's output.
-- The names and contents of the receipts' files, and what's printed.
+- Running the command and reading its report, including that a retry keeps an earlier try's output and never reads it.
+- That `init` refuses a mill that has lost its board.
+- The names and contents of the receipts' files, the files' permissions, and what's printed.
 
-It has only been tried on one machine's local disk, with one user. Stations that are different users need a common group and a umask of 002, and a network folder needs working `flock` locks. On four cores, 200 stations that post at once are served in about 5 seconds, and 1,000 in about 2 minutes. With `--full-at` equal to the capacity and 1,000 loads weighed to the gram, one post has taken 25 seconds.
+It has only been tried on one machine's local disk, with one user. Stations that are different users need a common group and a umask of 002, and a network folder needs working `flock` locks. On four cores, 200 stations that post at once are served in about 5 seconds, and 1,000 in about 2 minutes. With `--full-at` equal to the capacity and loads weighed to the gram, a post can take seconds, and other stations wait for it: 1.6 with about 100 small loads for 5,000 kg, and 25 with 1,000 loads. With 40 large loads for 100,000 kg, one took 7 seconds and 1.8 GB.
